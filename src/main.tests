@@ -1,0 +1,66 @@
+// These tests run the real main on a simulated network and clock.
+import server/scenarios { checkpoint, run_command, send_sigterm, write_bytes }
+
+const sample: [u8] = embed "../sample-network.txt"
+
+with scenarios
+
+fn with_server(scenario: fn()) {
+  scenarios.run(
+    main,
+    settings: ["--listen", "127.0.0.1:8090", "--network", "network.txt"],
+    files: [("network.txt", sample)],
+    scenario,
+  )
+}
+
+fn receive(rider: Str) -> Text { write_bytes(rider, "", 1s).bytes().utf8_lossy() }
+
+fn connect(rider: Str) { expect receive(rider).starts_with("HELLO ") }
+
+// Sends a line on the rider's connection, which stays open, and returns the reply.
+fn say(rider: Str, line: Str) -> Text {
+  write_bytes(rider, "{line}\r\n", 1s).bytes().utf8_lossy().trim_suffix("\n")
+}
+
+test "a rider looks up a number, and leaves" {
+  with_server(() => {
+    connect("ann")
+    expect say("ann", "where 12")
+      == "place 12 Utrecht (Kromme Rijn)\nplace 12 Doorn (Heuvelrug)\nOK"
+    expect say("ann", "where 13").starts_with("ERR no_junction ")
+
+    last = write_bytes("ann", "quit\nwhere 12\n", 1s)
+    expect last.bytes() == "BYE Goede reis!\n"
+    expect last.is_closed()
+  })
+}
+
+test "a bad line is refused, and the connection stays open" {
+  with_server(() => {
+    connect("ann")
+    expect say("ann", "wehre 8").starts_with("ERR unknown ")
+    expect say("ann", "1 ".repeat(2000)) == "ERR too_long That line is too long."
+    expect write_bytes("ann", [0xff, '\n'], 1s).bytes().starts_with("ERR unknown ")
+    expect say("ann", "WHERE 08") == "place 8 Maarn (Heuvelrug)\nOK"
+  })
+}
+
+test "the server doesn't start on a bad network" {
+  scenarios.run(main, autostart: false, files: [("bad.txt", "area A\npath a b 5\n")], () => {
+    ended = run_command("--listen 127.0.0.1:8090 --network bad.txt")
+    expect ended.exit_code == 1
+    expect ended.stderr.contains("line 2 of the network")
+  })
+}
+
+test "a shutdown tells an idle rider, and doesn't wait for them" {
+  with_server(() => {
+    connect("ann")
+    since = checkpoint()
+    send_sigterm()
+    expect since.exit_codes() == [0]
+    expect checkpoint().at - since.at < 1000
+    expect receive("ann") == "BYE The server is stopping.\n"
+  })
+}

@@ -1,0 +1,49 @@
+// The junctions, and the paths between them. A network never changes once it's made.
+
+// What a signpost shows. Many junctions share each number.
+pub type Number = Int where 0 <= it <= 999
+
+pub type Metres = Int where 1 <= it <= 1_000_000
+pub type JunctionId = index of Network.junctions
+
+pub data Junction { number: Number, name: Text, area: Text }
+
+// A path can be ridden both ways, if it's open.
+pub data CyclePath { a: JunctionId, b: JunctionId, metres: Metres, is_open: Bool }
+
+pub fn CyclePath.other_end(self, end: JunctionId) -> JunctionId {
+  if end == @a { @b } else { @a }
+}
+
+pub type Network {
+  pub readonly junctions: List<Junction>,
+  pub readonly paths: List<CyclePath>,
+  paths_by_junction: List<List<CyclePath>>,
+}
+
+pub fn Network.new(take junctions: List<Junction>, take paths: List<CyclePath>) -> Network {
+  require paths.all(path => Int(path.a) < junctions.size and Int(path.b) < junctions.size)
+
+  var paths_by_junction = List.filled(junctions.size, List<CyclePath>())
+  for path in paths {
+    paths_by_junction[Int(path.a)].push(path)
+    paths_by_junction[Int(path.b)].push(path)
+  }
+
+  Network { junctions, paths, paths_by_junction }
+}
+
+// The paths that meet at a junction, whether they're open or closed.
+pub fn Network.paths_at(self, id: JunctionId) -> [CyclePath] { @paths_by_junction[Int(id)] }
+
+pub fn Network.numbered(self, number: Number) -> List<JunctionId> {
+  var found = List<JunctionId>()
+  for id: JunctionId, junction in @junctions {
+    if junction.number == number { found.push(id) }
+  }
+
+  found
+}
+
+// Signs often have a leading zero, so 08 is 8.
+pub fn parse_number(word: Str) -> Number? { Number.of(try word.parse_digits(10)) }

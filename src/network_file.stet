@@ -1,0 +1,73 @@
+// Reads a network from the text that README.md describes.
+import ./network { CyclePath, Junction, JunctionId, Metres, Network, parse_number }
+
+pub table Problem  | message: Str {
+  unknown_line     | "expected `area NAME`, `junction ID NUMBER NAME` or `path ID ID METRES [closed]`"
+  unprintable      | "a name can't have a control character"
+  no_area          | "an `area` line has to come before the first junction"
+  bad_number       | "a junction's number is from 0 to 999"
+  repeated_id      | "another junction has this id"
+  unknown_junction | "no junction above this line has that id"
+  same_ends        | "a path has to join two different junctions"
+  bad_length       | "a path's length is from 1 to 1000000 whole metres"
+}
+
+pub data BadLine { line_number: Int, problem: Problem }
+
+pub BadLine is Shown {
+  fn text(self) -> LogLine { "line {@line_number} of the network: {@problem.message}" }
+}
+
+// What the lines so far have said.
+type Draft {
+  area: Text? = none,
+  ids: Map<Text, JunctionId> = Map(),
+  junctions: List<Junction> = [],
+  paths: List<CyclePath> = [],
+}
+
+pub fn parse(text: Str) -> Network {
+  var draft = Draft {}
+  for index, line in text.trim_prefix("\u{feff}").lines() {
+    if line.is_blank() or line.trim_start().starts_with("#") { continue }
+    draft.add_line(line) catch problem { fail BadLine { line_number: index + 1, problem } }
+  }
+
+  Network(draft.junctions, draft.paths)
+}
+
+fn Draft.add_line(edit self, line: Str) {
+  words = line.words().list()
+  match words {
+    ["area", _, ..] => @area = parse_name(words[1..])
+    ["junction", id, number, _, ..] => @add_junction(id, number, parse_name(words[3..]))
+    ["path", a, b, metres] => @add_path(a, b, metres, is_open: true)
+    ["path", a, b, metres, "closed"] => @add_path(a, b, metres, is_open: false)
+    else => fail Problem.unknown_line
+  }
+}
+
+// Names are sent to riders' terminals.
+fn parse_name(words: [Str]) -> Text {
+  name = words.join(" ")
+  if name.char_list().any(char => char.is_unsafe_to_print()) { fail Problem.unprintable }
+  name
+}
+
+fn Draft.add_junction(edit self, id: Str, number_word: Str, name: Str) {
+  area = @area else fail Problem.no_area
+  number = parse_number(number_word) else fail Problem.bad_number
+  if @ids.has(id) { fail Problem.repeated_id }
+  @ids[id] = JunctionId(@junctions.size)
+  @junctions.push(Junction { number, name, area })
+}
+
+fn Draft.add_path(edit self, a_id: Str, b_id: Str, length: Str, is_open: Bool) {
+  a = @ids.get(a_id) else fail Problem.unknown_junction
+  b = @ids.get(b_id) else fail Problem.unknown_junction
+  if a == b { fail Problem.same_ends }
+  metres = parse_metres(length) else fail Problem.bad_length
+  @paths.push(CyclePath { a, b, metres, is_open })
+}
+
+fn parse_metres(word: Str) -> Metres? { Metres.of(try word.parse_digits(10)) }
