@@ -1,7 +1,6 @@
 // These tests run the real main on a simulated network and clock.
 import server/scenarios { checkpoint, run_command, send_sigterm, write_bytes }
-
-const sample: [u8] = embed "../sample-network.txt"
+import ./sample
 
 with scenarios
 
@@ -9,7 +8,7 @@ fn with_server(scenario: fn()) {
   scenarios.run(
     main,
     settings: ["--listen", "127.0.0.1:8090", "--network", "network.txt"],
-    files: [("network.txt", sample)],
+    files: [("network.txt", sample.text)],
     scenario,
   )
 }

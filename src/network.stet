@@ -15,11 +15,19 @@ pub fn CyclePath.other_end(self, end: JunctionId) -> JunctionId {
   if end == @a { @b } else { @a }
 }
 
+pub fn CyclePath.joins(self, from: JunctionId, to: JunctionId) -> Bool {
+  (@a == from and @b == to) or (@a == to and @b == from)
+}
+
 pub type Network {
   pub readonly junctions: List<Junction>,
   pub readonly paths: List<CyclePath>,
   paths_by_junction: List<List<CyclePath>>,
 }
+  // The index has no path that wasn't supplied.
+  claim every meeting in @paths_by_junction {
+    every path in meeting { @paths.has(path) }
+  }
 
 pub fn Network.new(take junctions: List<Junction>, take paths: List<CyclePath>) -> Network {
   require paths.all(path => Int(path.a) < junctions.size and Int(path.b) < junctions.size)
@@ -35,6 +43,23 @@ pub fn Network.new(take junctions: List<Junction>, take paths: List<CyclePath>) 
 
 // The paths that meet at a junction, whether they're open or closed.
 pub fn Network.paths_at(self, id: JunctionId) -> [CyclePath] { @paths_by_junction[Int(id)] }
+
+// Whether one of the supplied paths is open, joins these junctions and has this length.
+pub spec fn Network.has_open_path(self, from: JunctionId, to: JunctionId, metres: Int) -> Bool {
+  any path in @paths {
+    path.is_open
+      and path.metres == metres
+      and ((path.a, path.b) == (from, to) or (path.b, path.a) == (from, to))
+  }
+}
+
+// The length of the shortest open path that directly joins two junctions.
+pub fn Network.open_link(self, from: JunctionId, to: JunctionId) -> Metres? {
+  claim if result is some(metres) { @has_open_path(from, to, metres) }
+
+  open_paths = @paths_at(from).filter(path => path.is_open and path.joins(from, to))
+  open_paths.min_by(path => path.metres)?.metres
+}
 
 pub fn Network.numbered(self, number: Number) -> List<JunctionId> {
   var found = List<JunctionId>()

@@ -1,0 +1,41 @@
+// A route that can really be ridden. Searches only propose junctions, and this module decides
+// whether they make a route, and how long it is.
+import ./network { JunctionId, Metres, Network }
+
+// It holds its network so that the claims below cover every route, wherever it's kept.
+pub type Route {
+  pub readonly network: Frozen<Network>,
+  pub readonly junctions: List<JunctionId>,
+  pub readonly links: List<Metres>,
+}
+  claim @junctions.size == @links.size + 1
+
+  // Each junction is joined to the next by an open path, whose length is that link's.
+  claim every i in 0..@links.size {
+    @network.has_open_path(@junctions[i], @junctions[i + 1], @links[i])
+  }
+
+// Returns none if there are no junctions, or no open path joins one of them to the next.
+pub fn Route.along(network: Frozen<Network>, junctions: [JunctionId]) -> Route? {
+  claim if result is some(route) {
+    route.junctions == junctions and identical(route.network, network)
+  }
+
+  if junctions.is_empty() { return none }
+  var links = List<Metres>()
+  for i in 0..junctions.size - 1 {
+    links.push(try network.open_link(junctions[i], junctions[i + 1]))
+  }
+
+  Route { network, junctions, links }
+}
+
+pub fn Route.start(self) -> JunctionId { @junctions[0] }
+
+pub fn Route.finish(self) -> JunctionId { @junctions[@links.size] }
+
+pub fn Route.metres(self) -> Int {
+  claim result == @links.sum()
+
+  @links.sum(link => Int(link))
+}
