@@ -44,6 +44,13 @@ pub fn Network.new(take junctions: List<Junction>, take paths: List<CyclePath>) 
 // The paths that meet at a junction, whether they're open or closed.
 pub fn Network.paths_at(self, id: JunctionId) -> [CyclePath] { @paths_by_junction[Int(id)] }
 
+// The junctions at the other ends of those paths, each once.
+pub fn Network.neighbors(self, id: JunctionId) -> List<JunctionId> {
+  var ends = @paths_at(id).map(path => path.other_end(id)).sorted()
+  ends.dedup()
+  ends
+}
+
 // Whether one of the supplied paths is open, joins these junctions and has this length.
 pub spec fn Network.has_open_path(self, from: JunctionId, to: JunctionId, metres: Int) -> Bool {
   any path in @paths {

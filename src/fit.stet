@@ -1,0 +1,178 @@
+// Finds where a string of numbers fits the network with the fewest repairs.
+//
+// Closed paths count here as open ones do. Otherwise roadworks would make a commuter's own route
+// lose to some place that they've never been.
+import unicode
+import ./network { Junction, JunctionId, Network, Number }
+
+pub const max_numbers = 200
+
+pub type Numbers = List<Number> where 2 <= it.size <= max_numbers
+
+// What a rider typed, with the area that the route starts in if they gave one.
+pub data Scribble { numbers: Numbers, area: Text? = none }
+
+pub fn Scribble.may_start_at(self, junction: Junction) -> Bool {
+  area = @area else return true
+  unicode.name_key(junction.area) == unicode.name_key(area)
+}
+
+// How a junction relates to the typed numbers.
+pub type Origin = typed | skipped | mistyped_as(Number)
+
+pub data Visit { junction: JunctionId, origin: Origin }
+
+// A walk that fits the numbers. If it isn't whole, it stops where equally good walks part.
+pub data Fit { visits: List<Visit>, is_whole: Bool }
+
+pub fn Fit.junctions(self) -> List<JunctionId> { @visits.map(visit => visit.junction) }
+
+// Returns the best fits that begin with `begun`, which is empty or comes from an earlier call.
+// That's nothing, one whole fit, or a fit for each branch at the first point where they differ.
+// There can be exponentially many best fits, and this way each can be reached without listing all.
+pub fn find(network: Network, scribble: Scribble, begun: [JunctionId]) -> List<Fit> {
+  search = Search(network, scribble)
+  var walk = Walk {}
+  for junction in begun {
+    walk = search.extend(walk, junction) else panic("`begun` comes from an earlier call")
+  }
+
+  walk = search.follow_until_fork(walk)
+  if search.is_whole(walk) { return [search.fit_of(walk)] }
+  search.branches(walk).map(branch => search.fit_of(search.follow_until_fork(branch)))
+}
+
+// ## Costs
+
+// The fewest repairs win, and among those the fewest mistyped numbers, since a skipped junction
+// leaves all that the rider typed standing. The extra 1 never adds up to another repair.
+const skip_cost = max_numbers
+const mistype_cost = skip_cost + 1
+const over_budget = u16.max_value()
+
+// One repair for every three numbers, or one more than that if they're all skips. Given more,
+// almost any string would fit somewhere.
+fn budget_for(numbers: Numbers) -> Int { (numbers.size / 3 + 1) * skip_cost }
+
+fn origin_of(junction: Junction, typed: Number) -> Origin {
+  if junction.number == typed { :typed } else { :mistyped_as(typed) }
+}
+
+fn Origin.cost(self) -> Int {
+  match self {
+    :typed => 0
+    :skipped => skip_cost
+    :mistyped_as(_) => mistype_cost
+  }
+}
+
+// Row i gives, for each junction, the least cost of finishing from there once the numbers up to and
+// including number i are accounted for. It's filled from the last row back.
+fn costs_to_finish(network: Network, numbers: Numbers) -> List<List<u16>> {
+  budget = budget_for(numbers)
+  var rows: List<List<u16>> = [List.filled(network.junctions.size, u16(0))]
+  for number in reverse numbers[1..] {
+    row = earlier_row(network, rows[rows.size - 1], number, budget)
+    rows.push(row)
+  }
+
+  rows.reverse()
+  rows
+}
+
+fn earlier_row(network: Network, later: [u16], next_number: Number, budget: Int) -> List<u16> {
+  // Each of these is a junction, and the cost of stepping onto it and finishing from there.
+  var arrivals = Deque<(JunctionId, Int)>()
+  for id: JunctionId, junction in network.junctions {
+    cost = origin_of(junction, next_number).cost() + later[Int(id)]
+    if cost <= budget { arrivals.push_back((id, cost)) }
+  }
+
+  var row = List.filled(later.size, over_budget)
+  while arrivals.pop_front() is some((id, cost)) {
+    for path in network.paths_at(id) {
+      from = path.other_end(id)
+      if cost >= row[Int(from)] { continue }
+      row[Int(from)] = u16(cost)
+      if cost + skip_cost <= budget { arrivals.push_back((from, cost + skip_cost)) }
+    }
+  }
+
+  row
+}
+
+// ## Following the best fits
+
+// One way to line a walk up with the first `used` numbers.
+data Reading { visits: List<Visit> = [], used: Size = 0, cost: Int = 0 }
+
+// The beginning of a best fit. It can have several readings, as when a skip beside a mistyped
+// number could be on either side of it. Those are one route, so the rider isn't asked about them.
+data Walk { end: JunctionId? = none, readings: List<Reading> = [Reading {}] }
+
+type Search {
+  network: read Network,
+  scribble: read Scribble,
+  to_finish: List<List<u16>>,
+  best_cost: Int,
+}
+
+fn Search.new(network: Network, scribble: Scribble) -> Search {
+  to_finish = costs_to_finish(network, scribble.numbers)
+
+  // If nothing fits, this stays at the budget, and no walk can begin.
+  var best_cost = budget_for(scribble.numbers)
+  for index, junction in network.junctions {
+    cost = origin_of(junction, scribble.numbers[0]).cost() + to_finish[0][index]
+    if cost < best_cost and scribble.may_start_at(junction) { best_cost = cost }
+  }
+
+  Search { network, scribble, to_finish, best_cost }
+}
+
+// Returns none unless a best fit goes on to `id`, which has to be a neighbor of the walk's end.
+fn Search.extend(self, walk: Walk, id: JunctionId) -> Walk? {
+  var readings = List<Reading>()
+  for reading in walk.readings {
+    as_next_number = origin_of(@network.junctions[id], @scribble.numbers[reading.used])
+    for (origin, used) in [(as_next_number, reading.used + 1), (Origin.skipped, reading.used)] {
+      cost = reading.cost + origin.cost()
+      is_best = used > 0 and cost + @to_finish[used - 1][Int(id)] == @best_cost
+      if is_best and readings.all(other => other.used != used) {
+        visits = reading.visits + [Visit { junction: id, origin }]
+        readings.push(Reading { visits, used, cost })
+      }
+    }
+  }
+
+  if readings.is_empty() { none } else { Walk { end: id, readings } }
+}
+
+fn Search.branches(self, walk: Walk) -> List<Walk> {
+  if walk.end is some(end) {
+    return @network.neighbors(end).filter_map(id => @extend(walk, id))
+  }
+
+  var starts = List<Walk>()
+  for id: JunctionId, junction in @network.junctions {
+    if @extend(walk, id) is some(start) and @scribble.may_start_at(junction) { starts.push(start) }
+  }
+
+  starts
+}
+
+fn Search.follow_until_fork(self, take walk: Walk) -> Walk {
+  while not @is_whole(walk) {
+    [only] = @branches(walk) else break
+    walk = only
+  }
+
+  walk
+}
+
+// Fits that cost the same have as many skips, so all of a walk's readings end together.
+fn Search.is_whole(self, walk: Walk) -> Bool { walk.readings[0].used == @scribble.numbers.size }
+
+fn Search.fit_of(self, walk: Walk) -> Fit {
+  Fit { visits: walk.readings[0].visits, is_whole: @is_whole(walk) }
+}
