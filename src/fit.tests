@@ -1,4 +1,6 @@
+import random
 import ./sample
+import ./small_world
 
 // Each fit's first junction and its numbers. +34 was skipped, and 78/87 was mistyped as 87.
 fn shown(network: Network, fits: [Fit]) -> List<Text> {
@@ -62,4 +64,96 @@ test "ties are given one fork at a time" {
   expect fits(numbers) == ["Lunetten: 33 12 +34 56 78 56 ...", "Lunetten: 33 12 +35 56 78 56 ..."]
   expect fits(numbers, begun: ["Lunetten", "Utrecht", "De Uithof"])
     == ["Lunetten: 33 12 +35 56 78 56 +34 12", "Lunetten: 33 12 +35 56 78 56 +35 12"]
+}
+
+// ## A slow model, which tries every walk and every way to read it
+
+data Candidate { walk: List<JunctionId>, skips: Int, mistypes: Int }
+
+fn list_candidates(
+  network: Network,
+  rest: [Number],
+  allowance: Int,
+  so_far: Candidate,
+  edit found: List<Candidate>,
+) {
+  if so_far.skips + so_far.mistypes > allowance + (if so_far.mistypes == 0 { 1 } else { 0 }) {
+    return
+  }
+
+  if rest.is_empty() { return found.push(so_far) }
+  for id: JunctionId, junction in network.junctions {
+    walk = so_far.walk + [id]
+    if so_far.walk.last() is some(end) {
+      if not network.paths.any(p => (p.a, p.b) == (end, id) or (p.b, p.a) == (end, id)) { continue }
+      skipping = Candidate { ..so_far, walk, skips: so_far.skips + 1 }
+      list_candidates(network, rest, allowance, skipping, edit found)
+    }
+
+    mistypes = so_far.mistypes + (if junction.number == rest[0] { 0 } else { 1 })
+    list_candidates(
+      network,
+      rest[1..],
+      allowance,
+      Candidate { ..so_far, walk, mistypes },
+      edit found,
+    )
+  }
+}
+
+fn best_by_model(network: Network, scribble: Scribble) -> Set<Candidate> {
+  var found = List<Candidate>()
+  nothing_yet = Candidate { walk: [], skips: 0, mistypes: 0 }
+  list_candidates(network, scribble.numbers, scribble.numbers.size / 3, nothing_yet, edit found)
+  if scribble.area is some(area) { found.retain(c => network.junctions[c.walk[0]].area == area) }
+
+  least = found.map(c => (c.skips + c.mistypes, c.mistypes)).min()
+  Set.of(found.filter(c => (c.skips + c.mistypes, c.mistypes) == least))
+}
+
+// Every whole fit that a rider can reach by picking.
+fn reachable(network: Network, scribble: Scribble, begun: [JunctionId]) -> List<Fit> {
+  options = find(network, scribble, begun)
+  if options is [only] { expect only.is_whole }
+  options.flat_map(fit => if fit.is_whole {
+    List.filled(1, fit)
+  } else {
+    reachable(network, scribble, fit.junctions())
+  })
+}
+
+// What the rider must have typed, going by the repairs that a fit owns up to.
+fn as_typed(network: Network, fit: Fit) -> List<Number> {
+  fit.visits.filter_map(visit => match visit.origin {
+    :typed => some(network.junctions[visit.junction].number)
+    :skipped => none
+    :mistyped_as(typed) => some(typed)
+  })
+}
+
+test "the rider can reach exactly the best fits, each once, and every repair is reported" {
+  var rng = random.new(1), seen_sizes = Set<Int>()
+  for _ in 0..1500 {
+    world = small_world.draw(edit rng)
+    scribble = Scribble {
+      numbers: List.filled_by(2 + rng.below(5), _ => small_world.draw_number(edit rng)),
+      area: if rng.below(3) == 0 { "west" } else { none },
+    }
+
+    found = reachable(world, scribble, [])
+    for fit in found { expect as_typed(world, fit) == scribble.numbers }
+
+    candidates = found.map(fit => Candidate {
+      walk: fit.junctions(),
+      skips: fit.visits.count(visit => visit.origin is :skipped),
+      mistypes: fit.visits.count(visit => visit.origin is :mistyped_as(_)),
+    })
+
+    expected = best_by_model(world, scribble)
+    expect Set.of(candidates) == expected
+    expect candidates.size == expected.size
+    seen_sizes.add(expected.size)
+  }
+
+  expect seen_sizes.has_all(Set.of([0, 1, 2, 3, 8]))
 }
