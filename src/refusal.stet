@@ -1,7 +1,13 @@
 // Why a line wasn't carried out. A refused line changes nothing.
 pub table Refusal | message: Str {
-  unknown         | "I don't understand that."
+  unknown         | "I don't understand that. Type help for the commands."
   too_long        | "That line is too long."
   bad_number      | "A junction's number is from 0 to 999."
+  bad_count       | "A route takes from 2 to 200 numbers."
   no_junction     | "No junction has that number."
+  no_area         | "There's no such area. Type where and a number to see its areas."
+  no_fit          | "Those numbers don't fit, even with repairs."
+  blocked         | "That path is closed, and there's no way round it."
+  no_such_option  | "That isn't one of the options."
+  not_asked       | "I haven't asked you that."
 }

@@ -1,14 +1,98 @@
 // The words of each reply. Its last line begins with a word in capitals, and no other line does.
+import ./fit { Fit, Visit }
 import ./network { JunctionId, Network }
+import ./proposal { Blocked, Proposal }
 import ./refusal { Refusal }
+import ./route { Route }
 
-pub const hello = "HELLO This is the cycle junction guide.\n"
+pub const hello = "HELLO Type your junction numbers, or help.\n"
 pub const goodbye = "BYE Goede reis!\n"
+pub const ok = "OK\n"
+
+pub const help = """
+  help 12 34 56          finds the route that has these numbers
+  help 12 34 56 in AREA  does the same, starting in that area
+  help pick N            chooses an option
+  help yes               confirms a route
+  help no                drops the question
+  help where N           lists the junctions that have a number
+  help quit              ends the connection
+  OK
+
+  """
 
 pub fn refused(reason: Refusal) -> Text { "ERR {reason.name} {reason.message}\n" }
 
 pub fn places(network: Network, ids: [JunctionId]) -> Text {
-  ids.map(id => "place {place(network, id)}\n").join("") + "OK\n"
+  ids.map(id => "place {place(network, id)}\n").join("") + ok
+}
+
+// ## Planning
+
+// Each option is named by its junction at the point where the options part.
+pub fn which_fit(network: Network, options: [Fit]) -> Text {
+  require options.size >= 2
+
+  var fork = 0, text = ""
+  while options[0].visits[fork].junction == options[1].visits[fork].junction { fork += 1 }
+
+  preposition = if fork == 0 { "from" } else { "via" }
+  for index, option in options {
+    parting = place(network, option.visits[fork].junction)
+    text.add("pick {index + 1}: {outline(network, option)}, {preposition} {parting}\n")
+  }
+
+  text + "CHOOSE These fit equally well. Which do you mean?\n"
+}
+
+// A repaired number is in brackets, and dots mean that there's more to choose.
+fn outline(network: Network, option: Fit) -> Text {
+  words = option.visits.map(visit => {
+    number = network.junctions[visit.junction].number
+    if visit.origin is :typed { "{number}" } else { "[{number}]" }
+  })
+
+  words.join(" ") + (if option.is_whole { "" } else { " ..." })
+}
+
+pub fn confirm(proposed: Proposal) -> Text {
+  Proposal { visits, detours, route } = proposed
+  var text = "route {numbers(route.network, route.junctions)}\n"
+  text.add("from {place(route.network, route.start())}\n")
+  text.add("to {place(route.network, route.finish())}\n")
+  for visit in visits { text.add(repair_line(route.network, visit)) }
+  for detour in detours {
+    text.add(closed_line(route.network, detour.start(), detour.finish()))
+    text.add("detour {numbers(route.network, detour.junctions)}\n")
+  }
+
+  text + distance_line(route) + "CONFIRM Ride this route? Type yes or no.\n"
+}
+
+fn repair_line(network: Network, visit: Visit) -> Text {
+  match visit.origin {
+    :typed => ""
+    :skipped => "repair you skipped {place(network, visit.junction)}\n"
+    :mistyped_as(typed) => "repair you typed {typed} for {place(network, visit.junction)}\n"
+  }
+}
+
+fn distance_line(route: Route) -> Text {
+  "distance {route.metres()} m = {route.links.map(link => "{link}").join(" + ")}\n"
+}
+
+pub fn blocked(network: Network, closure: Blocked) -> Text {
+  closed_line(network, closure.from, closure.to) + refused(:blocked)
+}
+
+fn closed_line(network: Network, from: JunctionId, to: JunctionId) -> Text {
+  "closed {place(network, from)} to {place(network, to)}\n"
+}
+
+// ## Naming junctions
+
+fn numbers(network: Network, ids: [JunctionId]) -> Text {
+  ids.map(id => "{network.junctions[id].number}").join(" ")
 }
 
 fn place(network: Network, id: JunctionId) -> Text {

@@ -1,6 +1,7 @@
 // Handles one connection: it reads each line, and sends the reply.
 import net
 import server/listener
+import ./dialogue { Dialogue }
 import ./network { Network }
 import ./refusal { Refusal }
 import ./reply
@@ -15,6 +16,7 @@ pub const options: listener.Options = listener.Options {
 }
 
 pub fn handle_connection(edit connection: listener.Connection, network: Frozen<Network>) {
+  var dialogue = Dialogue(network)
   connection.send(reply.hello)
   loop {
     connection.mark_idle()
@@ -22,14 +24,9 @@ pub fn handle_connection(edit connection: listener.Connection, network: Frozen<N
     // A bad line leaves the connection open, since a slip of the thumb mustn't end a ride. That's
     // safe while no command reaches beyond its own connection.
     {
-      match read_request(edit connection) {
-        :places(number) => {
-          ids = network.numbered(number)
-          if ids.is_empty() { fail Refusal.no_junction }
-          connection.send(reply.places(network, ids))
-        }
-        :quit => return connection.send(reply.goodbye)
-      }
+      asked = read_request(edit connection)
+      connection.send(dialogue.respond(asked))
+      if asked is :quit { return }
     } catch Refusal(reason) {
       connection.send(reply.refused(reason))
     }

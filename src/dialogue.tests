@@ -1,0 +1,75 @@
+import ./sample
+
+fn Dialogue.say(edit self, line: Str) -> Text {
+  (@respond(request.parse(line)) catch reason { reply.refused(reason) }).trim_suffix("\n")
+}
+
+fn after(lines: [Str]) -> Dialogue {
+  var rider = Dialogue(sample.load())
+  for line in lines { expect not rider.say(line).contains("ERR ") }
+
+  rider
+}
+
+// ## Planning
+
+test "a proposal gives its repairs, its detours and its distance" {
+  var rider = after([])
+  expect rider.say("12 34 78 90 22 45") == """
+    route 12 34 56 78 90 64 21 45
+    from 12 Utrecht (Kromme Rijn)
+    to 45 Wijk bij Duurstede (Kromme Rijn)
+    repair you skipped 56 Bunnik (Kromme Rijn)
+    repair you typed 22 for 21 Cothen (Kromme Rijn)
+    closed 90 Werkhoven (Kromme Rijn) to 21 Cothen (Kromme Rijn)
+    detour 90 64 21
+    distance 25150 m = 2900 + 3150 + 2600 + 3300 + 3400 + 6100 + 3700
+    CONFIRM Ride this route? Type yes or no.
+    """
+}
+
+test "a string that fits two places can't be confirmed until one is picked" {
+  var rider = after([])
+  expect rider.say("12 34 56") == """
+    pick 1: 12 34 56, from 12 Utrecht (Kromme Rijn)
+    pick 2: 12 34 56, from 12 Doorn (Heuvelrug)
+    CHOOSE These fit equally well. Which do you mean?
+    """
+  expect rider.say("yes").starts_with("ERR not_asked ")
+  expect rider.say("pick 0").starts_with("ERR no_such_option ")
+  expect rider.say("pick 3").starts_with("ERR no_such_option ")
+  expect rider.say("pick 2").contains("to 56 Amerongen (Heuvelrug)\ndistance 9000 m")
+}
+
+test "each gap that can be filled two ways gets its own question" {
+  var rider = after([])
+  expect rider.say("33 12 56 78 56 12") == """
+    pick 1: 33 12 [34] 56 78 56 ..., via 34 Amelisweerd (Kromme Rijn)
+    pick 2: 33 12 [35] 56 78 56 ..., via 35 De Uithof (Kromme Rijn)
+    CHOOSE These fit equally well. Which do you mean?
+    """
+  expect rider.say("pick 2").starts_with("pick 1: 33 12 [35] 56 78 56 [34] 12, via 34 ")
+  expect rider.say("pick 1").starts_with("route 33 12 35 56 78 56 34 12\n")
+}
+
+test "naming the area saves the question" {
+  var rider = after([])
+  expect rider.say("12 34 56 in kromme rijn").starts_with("route 12 34 56\nfrom 12 Utrecht ")
+  expect rider.say("12 34 56 in Texel").starts_with("ERR no_area ")
+}
+
+test "nothing is offered for a string that doesn't fit, or that a closure blocks" {
+  var rider = after([])
+  expect rider.say("1 2 3").starts_with("ERR no_fit ")
+  expect rider.say("21 45 46") == """
+    closed 45 Wijk bij Duurstede (Kromme Rijn) to 46 Rijswijk (Kromme Rijn)
+    ERR blocked That path is closed, and there's no way round it.
+    """
+  expect rider.say("yes").starts_with("ERR not_asked ")
+}
+
+test "a route that was turned down can't be confirmed" {
+  var rider = after(["12 34 56 78", "no"])
+  expect rider.say(each("yes", "no", "pick 1")).starts_with("ERR not_asked ")
+  expect rider.ride is none
+}

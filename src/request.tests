@@ -1,0 +1,19 @@
+test "numbers may be separated as people scribble them" {
+  line = each("12 8 56", " 12,08, 56 ", "12-8-56", "12 -> 8 > 56", "12\t8 - 56,")
+  expect parse(line) == :plan(Scribble { numbers: [12, 8, 56] })
+}
+
+expect parse("12 8 IN Noord-Oost  in 2")
+  == :plan(Scribble { numbers: [12, 8], area: "noord-oost in 2" })
+
+expect parse("1 ".repeat(200)) is :plan(_)
+expect parse("1 ".repeat(201)) fails :bad_count
+expect parse("12 in Gooi") fails :bad_count
+expect parse("12 3o") fails :bad_number
+expect parse("12 1000") fails :bad_number
+expect parse("pick 99999999999999999999") fails :no_such_option
+expect parse("yes please") fails :unknown
+
+test "no line makes the parser panic" (line: List<u8>) {
+  _ = parse(line) catch _ { return }
+}
