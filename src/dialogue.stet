@@ -1,18 +1,20 @@
 // One rider's conversation. Nothing here waits or reaches another rider.
 import ./fit { Fit, Scribble }
-import ./network { JunctionId, Network }
+import ./network { JunctionId, Network, Number }
 import ./proposal { Proposal, propose }
 import ./refusal { Refusal }
 import ./reply
 import ./request { Request }
-import ./route { Route }
+import ./ride { Ride }
 
 // What the rider was last asked, and hasn't answered yet.
 type Question = which_fit(scribble: Scribble, options: List<Fit>) | confirm(Proposal)
 
-pub type Dialogue { network: Frozen<Network>, question: Question? = none, ride: Route? = none }
+pub type Dialogue { network: Frozen<Network>, question: Question? = none, ride: Ride? = none }
 
 pub fn Dialogue.new(network: Frozen<Network>) -> Dialogue { Dialogue { network } }
+
+pub fn Dialogue.is_riding(self) -> Bool { @ride is some(ride) and not ride.has_arrived() }
 
 pub fn Dialogue.respond(edit self, request: Request) -> Text {
   match request {
@@ -27,6 +29,8 @@ pub fn Dialogue.respond(edit self, request: Request) -> Text {
       @question = none
       reply.ok
     }
+    :sign(number) => @report(number)
+    :next => reply.progress(@ride else fail Refusal.not_riding)
     :places(number) => {
       ids = @network.numbered(number)
       if ids.is_empty() { fail Refusal.no_junction }
@@ -73,7 +77,20 @@ fn Dialogue.offer(edit self, whole: Fit) -> Text {
 
 fn Dialogue.confirm(edit self) -> Text {
   some(:confirm(proposed)) = @question else fail Refusal.not_asked
-  @ride = proposed.route
+  @continue_on(Ride(proposed.route))
+}
+
+// ## Riding
+
+fn Dialogue.report(edit self, sign: Number) -> Text {
+  // A bare number may have been meant as an answer.
+  if @question is not none { fail Refusal.answer_first }
+  ride = @ride else fail Refusal.not_riding
+  @continue_on(ride.advanced(ride.links_to_expected(sign) else fail Refusal.no_junction))
+}
+
+fn Dialogue.continue_on(edit self, ride: Ride) -> Text {
+  @ride = ride
   @question = none
-  reply.ok
+  reply.progress(ride)
 }

@@ -73,3 +73,45 @@ test "a route that was turned down can't be confirmed" {
   expect rider.say(each("yes", "no", "pick 1")).starts_with("ERR not_asked ")
   expect rider.ride is none
 }
+
+// ## Riding
+
+test "a rider is given three numbers at a time, and needn't report them all" {
+  var rider = after(["12 34 56 78 90"])
+  expect rider.say("yes") == "at 12 Utrecht (Kromme Rijn)\nNEXT 34 56 78 (11950 m to the finish)"
+  expect rider.say("12").ends_with("NEXT 34 56 78 (11950 m to the finish)")
+  expect rider.say("at 34").ends_with("NEXT 56 78 90 (9050 m to the finish)")
+  expect rider.say("78") == "at 78 Odijk (Kromme Rijn)\nNEXT 90 (3300 m to the finish)"
+  expect rider.say("next") == "at 78 Odijk (Kromme Rijn)\nNEXT 90 (3300 m to the finish)"
+  expect rider.say("90") == "at 90 Werkhoven (Kromme Rijn)\nARRIVED"
+}
+
+test "a repeated report doesn't skip a ride there and back" {
+  var rider = after(["56 78 90 78 56", "yes", "78"])
+  expect rider.say("78").ends_with("NEXT 90 78 56 (9200 m to the finish)")
+  expect rider.say("90").ends_with("NEXT 78 56 (5900 m to the finish)")
+  expect rider.say("78").ends_with("NEXT 56 (2600 m to the finish)")
+}
+
+test "neighbors that share a number are passed one at a time" {
+  var rider = Dialogue(
+    sample.parse(
+      "area A\njunction a 1 A\njunction b 2 B\njunction c 2 C\npath a b 900\npath b c 50"
+    )
+  )
+  for line in ["1 2 2", "yes"] { _ = rider.say(line) }
+  expect rider.say("2") == "at 2 B (A)\nNEXT 2 (50 m to the finish)"
+  expect rider.say("2") == "at 2 C (A)\nARRIVED"
+}
+
+test "riding needs a confirmed route" {
+  var rider = after([])
+  expect rider.say(each("12", "next")).starts_with("ERR not_riding ")
+}
+
+test "planning another route leaves the ride alone until that's confirmed" {
+  var rider = after(["12 34 56 78", "yes", "34", "79 12 34"])
+  expect rider.say("56").starts_with("ERR answer_first ")
+  expect rider.say("next").ends_with("NEXT 56 78 (5750 m to the finish)")
+  expect rider.say("yes").ends_with("NEXT 12 34 (11200 m to the finish)")
+}

@@ -1,5 +1,6 @@
 // These tests run the real main on a simulated network and clock.
-import server/scenarios { checkpoint, run_command, send_sigterm, write_bytes }
+import tasks
+import server/scenarios { checkpoint, run_command, send_sigterm, wait, write_bytes }
 import ./sample
 
 with scenarios
@@ -42,6 +43,34 @@ test "a bad line is refused, and the connection stays open" {
     expect say("ann", "1 ".repeat(2000)) == "ERR too_long That line is too long."
     expect write_bytes("ann", [0xff, '\n'], 1s).bytes().starts_with("ERR unknown ")
     expect say("ann", "WHERE 08") == "place 8 Maarn (Heuvelrug)\nOK"
+  })
+}
+
+test "riders who talk at once each get their own route" {
+  with_server(() => {
+    replies = simulate(only: [], () => tasks.map_index(4, i => {
+      rider = "rider-{i}"
+      connect(rider)
+      for line in ["12 34 56", "pick {1 + i % 2}", "yes"] { _ = say(rider, line) }
+      say(rider, "34")
+    }))
+
+    west = "at 34 Amelisweerd (Kromme Rijn)\nNEXT 56 (3150 m to the finish)"
+    east = "at 34 Leersum (Heuvelrug)\nNEXT 56 (2700 m to the finish)"
+    expect replies == [west, east, west, east]
+  })
+}
+
+test "a rider may be silent for hours, but someone who isn't riding may not" {
+  with_server(() => {
+    for rider in ["ann", "bob"] { connect(rider) }
+    _ = say("ann", "12 34 56 78\nyes")
+    wait(5h)
+    expect receive("bob") == "BYE You've been silent for too long.\n"
+    expect say("ann", "56").ends_with("NEXT 78 (2600 m to the finish)")
+
+    wait(7h)
+    expect receive("ann") == "BYE You've been silent for too long.\n"
   })
 }
 

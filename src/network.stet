@@ -68,6 +68,8 @@ pub fn Network.open_link(self, from: JunctionId, to: JunctionId) -> Metres? {
   open_paths.min_by(path => path.metres)?.metres
 }
 
+pub fn Network.number_of(self, id: JunctionId) -> Number { @junctions[id].number }
+
 pub fn Network.numbered(self, number: Number) -> List<JunctionId> {
   var found = List<JunctionId>()
   for id: JunctionId, junction in @junctions {

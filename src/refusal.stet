@@ -10,4 +10,6 @@ pub table Refusal | message: Str {
   blocked         | "That path is closed, and there's no way round it."
   no_such_option  | "That isn't one of the options."
   not_asked       | "I haven't asked you that."
+  answer_first    | "Answer my question first, or type no."
+  not_riding      | "Confirm a route first. It takes at least two numbers."
 }

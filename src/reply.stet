@@ -3,6 +3,7 @@ import ./fit { Fit, Visit }
 import ./network { JunctionId, Network }
 import ./proposal { Blocked, Proposal }
 import ./refusal { Refusal }
+import ./ride { Ride }
 import ./route { Route }
 
 pub const hello = "HELLO Type your junction numbers, or help.\n"
@@ -15,6 +16,8 @@ pub const help = """
   help pick N            chooses an option
   help yes               confirms a route
   help no                drops the question
+  help at N, or just N   reports the sign in front of you
+  help next              repeats the next few numbers
   help where N           lists the junctions that have a number
   help quit              ends the connection
   OK
@@ -48,7 +51,7 @@ pub fn which_fit(network: Network, options: [Fit]) -> Text {
 // A repaired number is in brackets, and dots mean that there's more to choose.
 fn outline(network: Network, option: Fit) -> Text {
   words = option.visits.map(visit => {
-    number = network.junctions[visit.junction].number
+    number = network.number_of(visit.junction)
     if visit.origin is :typed { "{number}" } else { "[{number}]" }
   })
 
@@ -89,10 +92,19 @@ fn closed_line(network: Network, from: JunctionId, to: JunctionId) -> Text {
   "closed {place(network, from)} to {place(network, to)}\n"
 }
 
+// ## Riding
+
+pub fn progress(ride: Ride) -> Text {
+  ahead = ride.ahead
+  here = "at {place(ahead.network, ahead.start())}\n"
+  if ride.has_arrived() { return here + "ARRIVED\n" }
+  here + "NEXT {numbers(ahead.network, ride.upcoming())} ({ahead.metres()} m to the finish)\n"
+}
+
 // ## Naming junctions
 
 fn numbers(network: Network, ids: [JunctionId]) -> Text {
-  ids.map(id => "{network.junctions[id].number}").join(" ")
+  ids.map(id => "{network.number_of(id)}").join(" ")
 }
 
 fn place(network: Network, id: JunctionId) -> Text {

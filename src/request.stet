@@ -5,16 +5,28 @@ import ./refusal { Refusal }
 
 const separators = ascii_set(",->")
 
-pub type Request = plan(Scribble) | pick(Int) | yes | no | places(Number) | help | quit
+pub type Request =
+  | plan(Scribble)
+  | pick(Int)
+  | yes
+  | no
+  | sign(Number)
+  | next
+  | places(Number)
+  | help
+  | quit
 
 pub fn parse(line: [u8]) -> Request {
   text = (line.utf8() else fail Refusal.unknown).lower_ascii()
   words = text.words().list()
   match words {
+    [word] if parse_number(word) is some(number) => :sign(number)
     [first, ..] if first[0].is_digit() => :plan(scribble_from(words))
     ["pick", word] => :pick(word.to_int() else fail Refusal.no_such_option)
     ["yes"] => :yes
     ["no"] => :no
+    ["at", word] => :sign(number_from(word))
+    ["next"] => :next
     ["where", word] => :places(number_from(word))
     ["help"] => :help
     ["quit"] => :quit

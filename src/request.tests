@@ -6,6 +6,8 @@ test "numbers may be separated as people scribble them" {
 expect parse("12 8 IN Noord-Oost  in 2")
   == :plan(Scribble { numbers: [12, 8], area: "noord-oost in 2" })
 
+expect parse("08") == :sign(8)
+expect parse("at 8") == :sign(8)
 expect parse("1 ".repeat(200)) is :plan(_)
 expect parse("1 ".repeat(201)) fails :bad_count
 expect parse("12 in Gooi") fails :bad_count

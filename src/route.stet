@@ -39,3 +39,12 @@ pub fn Route.metres(self) -> Int {
 
   @links.sum(link => Int(link))
 }
+
+// The part that's left once `count` links have been ridden.
+pub fn Route.after(self, count: Size) -> Route {
+  require count <= @links.size
+  claim result.junctions == @junctions[count..]
+  claim result.links.sum() == @links.sum() - @links[..count].sum()
+
+  Route { network: @network, junctions: @junctions[count..], links: @links[count..] }
+}

@@ -8,9 +8,12 @@ import ./reply
 import ./request { Request }
 
 const max_line_size = 2048
+const planning_timeout = 15m
+const riding_timeout = 6h  // A rider may stop for lunch, or only report a sign when lost.
 
 pub const options: listener.Options = listener.Options {
-  idle_timeout: 15m,
+  idle_timeout: planning_timeout,
+  read_timeout: 2m,
   shutdown_timeout: 4s,
   files_per_connection: 0,
 }
@@ -19,6 +22,7 @@ pub fn handle_connection(edit connection: listener.Connection, network: Frozen<N
   var dialogue = Dialogue(network)
   connection.send(reply.hello)
   loop {
+    connection.idle_timeout = if dialogue.is_riding() { riding_timeout } else { planning_timeout }
     connection.mark_idle()
 
     // A bad line leaves the connection open, since a slip of the thumb mustn't end a ride. That's
