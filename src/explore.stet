@@ -1,20 +1,21 @@
-// Visits the junctions around a starting point, nearest first.
+// Finds shortest ways through the network.
 import graph
 import ./network { JunctionId, Network }
 import ./route { Route }
 
 pub type Passage = open_paths | all_paths
 
-pub type Explorer { network: read Network, passage: Passage, search: graph.Search }
+// Visits the junctions around some starting points, nearest first.
+type Explorer { network: read Network, passage: Passage, search: graph.Search }
 
-pub fn Explorer.new(network: Network, from: JunctionId, passage: Passage) -> Explorer {
+fn Explorer.new(network: Network, starts: [JunctionId], passage: Passage) -> Explorer {
   var search = graph.Search.new(network.junctions.size)
-  search.start([graph.Step { to: Int(from), cost: 0 }])
+  search.start(starts.map(id => graph.Step { to: Int(id), cost: 0 }))
   Explorer { network, passage, search }
 }
 
-// Returns the next junction and how many metres away it is. The first is the starting point.
-pub fn Explorer.next(edit self) -> (JunctionId, Int)? {
+// Returns the next junction and how many metres away it is. The starting points come first.
+fn Explorer.next(edit self) -> (JunctionId, Int)? {
   (node, metres) = try @search.next()
   id = JunctionId(node)
   for path in @network.paths_at(id) {
@@ -26,21 +27,40 @@ pub fn Explorer.next(edit self) -> (JunctionId, Int)? {
   (id, metres)
 }
 
-// The shortest way to a junction that `next` has returned, including both ends.
-pub fn Explorer.way_to(self, id: JunctionId) -> List<JunctionId> {
+// The shortest way from a start to a junction that `next` has returned, including both ends.
+fn Explorer.way_to(self, id: JunctionId) -> List<JunctionId> {
   way = @search.paths.path(Int(id)) else panic("the junction has been visited")
   way.nodes.map(node => JunctionId(node))
 }
 
-// The shortest route to any of the goals.
-pub fn shortest_route(network: Frozen<Network>, from: JunctionId, goals: [JunctionId]) -> Route? {
-  goal_set = Set.of(goals)
-  var explorer = Explorer(network, from, :open_paths)
+pub fn shortest_route(network: Frozen<Network>, from: JunctionId, to: JunctionId) -> Route? {
+  var explorer = Explorer(network, [from], :open_paths)
   while explorer.next() is some((id, _)) {
-    if goal_set.has(id) {
+    if id == to {
       return Route.along(network, explorer.way_to(id)) else panic("only open paths were explored")
     }
   }
 
   none
+}
+
+// The shortest way to the nearest goal, and then to each other that's at most twice as far.
+pub fn ways_to_near_goals(
+  network: Network,
+  starts: [JunctionId],
+  passage: Passage,
+  goals: [JunctionId],
+) -> List<List<JunctionId>> {
+  goal_set = Set.of(goals)
+  var explorer = Explorer(network, starts, passage)
+  var ways = List<List<JunctionId>>(), radius: Int? = none
+  while explorer.next() is some((id, metres)) {
+    if radius is some(limit) and metres > limit { break }
+    if goal_set.has(id) {
+      if radius is none { radius = 2 * metres }
+      ways.push(explorer.way_to(id))
+    }
+  }
+
+  ways
 }

@@ -20,12 +20,24 @@ test "a route is found whenever there is one, and none is shorter" {
   var rng = random.new(2)
   for _ in 0..2000 {
     world = small_world.draw(edit rng)
-    ids = List.filled_by(3, _ => JunctionId(rng.below(small_world.size)))
-    (from, goals) = (ids[0], ids[1..])
-    distances = distances_by_model(world, from)
+    (from, to) = (JunctionId(0), JunctionId(rng.below(small_world.size)))
+    found = shortest_route(world, from, to)
+    expect found?.metres() == distances_by_model(world, from).get(to)
+    if found is some(route) { expect route.start() == from and route.finish() == to }
+  }
+}
 
-    found = shortest_route(world, from, goals)
-    expect found?.metres() == goals.filter_map(goal => distances.get(goal)).min()
-    if found is some(route) { expect route.start() == from and goals.has(route.finish()) }
+test "the near goals are those at most twice as far as the nearest, in order" {
+  var rng = random.new(3)
+  for _ in 0..2000 {
+    world = small_world.draw(edit rng)
+    (from, goals) = (JunctionId(rng.below(3)), List.filled_by(4, i => JunctionId(2 + i)))
+    distances = distances_by_model(world, from)
+    to_goals = goals.filter_map(goal => distances.get(goal)).sorted()
+
+    ways = ways_to_near_goals(world, [from], :open_paths, goals)
+    expect ways.all(way => way[0] == from and goals.has(way[way.size - 1]))
+    expect ways.map(way => (Route.along(world, way) else panic("it isn't open")).metres())
+      == to_goals.filter(metres => metres <= 2 * to_goals[0])
   }
 }

@@ -17,7 +17,7 @@ pub fn propose(network: Frozen<Network>, visits: [Visit]) -> Proposal {
   for i in 1..visits.size {
     (from, to) = (visits[i - 1].junction, visits[i].junction)
     if network.open_link(from, to) is none {
-      detour = explore.shortest_route(network, from, [to]) else fail Blocked { from, to }
+      detour = explore.shortest_route(network, from, to) else fail Blocked { from, to }
       junctions.extend(detour.junctions[1..])
       detours.push(detour)
     } else {

@@ -1,12 +1,18 @@
 // A rider's progress along a confirmed route.
+import ./explore
 import ./network { JunctionId, Number }
 import ./route { Route }
 
 // How many junctions a rider is told about at a time.
 const lookahead = 3
 
-// `ahead` starts where the rider was last seen.
-pub type Ride { pub readonly ahead: Route }
+// `ahead` starts where the rider was last seen. If that's off the confirmed route, its first
+// `links_back` links are the way back.
+pub type Ride { pub readonly ahead: Route, pub readonly links_back: Size = 0 }
+  claim @links_back <= @ahead.links.size
+
+// A rider got to `junction` by following `ahead` for some links, and then straying for some more.
+pub data Position { junction: JunctionId, links_followed: Size, links_strayed: Size }
 
 pub fn Ride.new(take route: Route) -> Ride { Ride { ahead: route } }
 
@@ -27,5 +33,56 @@ pub fn Ride.advanced(self, links: Size) -> Ride {
   require links <= @ahead.links.size
   claim result.ahead.finish() == @ahead.finish()
 
-  Ride { ahead: @ahead.after(links) }
+  Ride { ahead: @ahead.after(links), links_back: max(@links_back - links, 0) }
+}
+
+// The ride as it goes on from a position. Returns none if no open path leads back to the route.
+pub fn Ride.moved_to(self, position: Position) -> Ride? {
+  require position.links_followed <= @ahead.links.size
+  claim if result is some(moved) { moved.ahead.finish() == @ahead.finish() }
+
+  left = @advanced(position.links_followed)
+  if position.links_strayed == 0 {
+    left
+  } else {
+    left.rejoined(position.junction, position.links_strayed)
+  }
+}
+
+// Of the short ways back, takes the one that leaves the least to ride.
+fn Ride.rejoined(self, from: JunctionId, links_strayed: Size) -> Ride? {
+  claim if result is some(moved) { moved.ahead.finish() == @ahead.finish() }
+
+  goals = @ahead.junctions[@links_back..=@rejoin_limit(links_strayed)]
+  ways = explore.ways_to_near_goals(@ahead.network, [from], :open_paths, goals)
+  on_route = Set.of(@ahead.junctions[@links_back..])
+  var best = @with_way_back(try ways.first())
+  for way in ways[1..] {
+    // A way that has already met the route would be cutting across it, or riding it backward.
+    if way[..way.size - 1].any(id => on_route.has(id)) { continue }
+    other = @with_way_back(way)
+    if other.ahead.metres() < best.ahead.metres() { best = other }
+  }
+
+  best
+}
+
+fn Ride.with_way_back(self, way: [JunctionId]) -> Ride {
+  claim result.ahead.finish() == @ahead.finish()
+
+  way_back = Route.along(@ahead.network, way) else panic("only open paths were explored")
+  confirmed = @ahead.after(@links_back)
+  meeting = confirmed.junctions.find(way_back.finish()) else panic("the way ends on the route")
+  Ride { ahead: way_back.followed_by(confirmed.after(meeting)), links_back: way_back.links.size }
+}
+
+// How many links along `ahead` a rider who strayed from its start may rejoin it. A round trip
+// passes near its own finish, so with no limit a way back could cut out the whole trip. Hence it's
+// a little past where the rider would have been by now, or before the route revisits a junction.
+pub fn Ride.rejoin_limit(self, links_strayed: Size) -> Size {
+  furthest = min(@links_back + links_strayed + lookahead, @ahead.links.size)
+  var limit = @links_back, passed = Set.of([@ahead.junctions[@links_back]])
+  while limit < furthest and passed.add(@ahead.junctions[limit + 1]) { limit += 1 }
+
+  limit
 }

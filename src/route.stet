@@ -48,3 +48,11 @@ pub fn Route.after(self, count: Size) -> Route {
 
   Route { network: @network, junctions: @junctions[count..], links: @links[count..] }
 }
+
+// This route, and then one that starts where it finishes.
+pub fn Route.followed_by(self, rest: Route) -> Route {
+  require rest.start() == @finish()
+  claim result.start() == @start() and result.finish() == rest.finish()
+
+  Route.along(@network, @junctions + rest.junctions[1..]) else panic("both are on one network")
+}
