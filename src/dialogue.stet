@@ -1,16 +1,25 @@
 // One rider's conversation. Nothing here waits or reaches another rider.
 import ./fit { Fit, Scribble }
+import ./locate { locate }
 import ./network { JunctionId, Network, Number }
 import ./proposal { Proposal, propose }
 import ./refusal { Refusal }
 import ./reply
 import ./request { Request }
-import ./ride { Ride }
+import ./ride { Position, Ride }
 
 // What the rider was last asked, and hasn't answered yet.
-type Question = which_fit(scribble: Scribble, options: List<Fit>) | confirm(Proposal)
+type Question =
+  | which_fit(scribble: Scribble, options: List<Fit>)
+  | confirm(Proposal)
+  | which_position(List<Position>)
 
-pub type Dialogue { network: Frozen<Network>, question: Question? = none, ride: Ride? = none }
+pub type Dialogue {
+  network: Frozen<Network>,
+  question: Question? = none,
+  ride: Ride? = none,
+  ride_before_sign: Ride? = none,  // for undo
+}
 
 pub fn Dialogue.new(network: Frozen<Network>) -> Dialogue { Dialogue { network } }
 
@@ -31,6 +40,7 @@ pub fn Dialogue.respond(edit self, request: Request) -> Text {
     }
     :sign(number) => @report(number)
     :next => reply.progress(@ride else fail Refusal.not_riding)
+    :undo => @undo()
     :places(number) => {
       ids = @network.numbered(number)
       if ids.is_empty() { fail Refusal.no_junction }
@@ -47,6 +57,7 @@ fn Dialogue.pick(edit self, choice: Int) -> Text {
       picked = options[option_index(choice, options.size)]
       if picked.is_whole { @offer(picked) } else { @search(scribble, picked.junctions()) }
     }
+    :which_position(options) => @move_to(options[option_index(choice, options.size)])
     :confirm(_) => fail Refusal.not_asked
   }
 }
@@ -77,6 +88,7 @@ fn Dialogue.offer(edit self, whole: Fit) -> Text {
 
 fn Dialogue.confirm(edit self) -> Text {
   some(:confirm(proposed)) = @question else fail Refusal.not_asked
+  @ride_before_sign = none
   @continue_on(Ride(proposed.route))
 }
 
@@ -86,7 +98,24 @@ fn Dialogue.report(edit self, sign: Number) -> Text {
   // A bare number may have been meant as an answer.
   if @question is not none { fail Refusal.answer_first }
   ride = @ride else fail Refusal.not_riding
-  @continue_on(ride.advanced(ride.links_to_expected(sign) else fail Refusal.no_junction))
+  options = locate(ride, sign)
+  if options.is_empty() { fail Refusal.no_such_sign }
+  if options is [only] { return @move_to(only) }
+  @question = :which_position(options)
+  reply.which_position(ride, options)
+}
+
+fn Dialogue.move_to(edit self, position: Position) -> Text {
+  ride = @ride else panic("a position comes from a ride")
+  moved = ride.moved_to(position) else fail Refusal.no_way_back
+  @ride_before_sign = ride
+  @continue_on(moved)
+}
+
+fn Dialogue.undo(edit self) -> Text {
+  if @question is not none { fail Refusal.answer_first }
+  earlier = @ride_before_sign.take() else fail Refusal.nothing_to_undo
+  @continue_on(earlier)
 }
 
 fn Dialogue.continue_on(edit self, ride: Ride) -> Text {

@@ -115,3 +115,71 @@ test "planning another route leaves the ride alone until that's confirmed" {
   expect rider.say("next").ends_with("NEXT 56 78 (5750 m to the finish)")
   expect rider.say("yes").ends_with("NEXT 12 34 (11200 m to the finish)")
 }
+
+// ## Getting lost
+
+test "an unexpected sign locates the rider, and gives a way back" {
+  var rider = after(["12 34 56 78 90", "yes"])
+  expect rider.say("33") == """
+    at 33 Lunetten (Kromme Rijn)
+    back 33 55 34, to rejoin your route at 34 Amelisweerd (Kromme Rijn)
+    NEXT 55 34 56 (12550 m to the finish)
+    """
+  expect rider.say("55").contains("back 55 34, ")
+  expect rider.say("34") == "at 34 Amelisweerd (Kromme Rijn)\nNEXT 56 78 90 (9050 m to the finish)"
+}
+
+test "a sign is taken to be the nearer of two if the other is over twice as far" {
+  var rider = after(["35 56 78", "yes"])
+  expect rider.say("12").starts_with("at 12 Utrecht ")
+}
+
+test "the rider is asked when two such signs are near" {
+  var rider = after(["56 57 79", "yes"])
+  expect rider.say("77") == """
+    pick 1: 77 Houten (Kromme Rijn), having left your route at 56 with 8700 m to go
+    pick 2: 77 Austerlitz (Heuvelrug), having left your route at 56 with 8700 m to go
+    CHOOSE Where are you?
+    """
+  expect rider.say("2").starts_with("ERR answer_first ")
+  expect rider.say("pick 2").ends_with("NEXT 57 79 (10400 m to the finish)")
+}
+
+test "a rider who hasn't reported for a while may be lost further on" {
+  var rider = after(["35 57 77 8", "yes"])
+  expect rider.say("12").contains("pick 2: 12 Doorn (Heuvelrug), having left your route at 8 ")
+  expect rider.say("pick 2").ends_with("NEXT 8 (4100 m to the finish)")
+}
+
+test "a sign further along the route needs no way back" {
+  var rider = after(["12 34 56 78 90 64", "yes"])
+  expect rider.say("90") == "at 90 Werkhoven (Kromme Rijn)\nNEXT 64 (3400 m to the finish)"
+}
+
+test "the last sign of a round trip may mean that the rider set off the wrong way" {
+  var rider = after(["12 33 55 77 78 56 35 12", "yes"])
+  expect rider.say("35") == """
+    pick 1: 35 De Uithof (Kromme Rijn), having left your route at 12 with 22750 m to go
+    pick 2: 35 De Uithof (Kromme Rijn), on your route with 3800 m to go
+    CHOOSE Where are you?
+    """
+}
+
+test "a sign that can't be placed, or has no way back, leaves the ride as it was" {
+  var rider = after(["64 21 45", "yes"])
+  before = rider.say("next")
+  expect rider.say("99").starts_with("ERR no_such_sign ")
+  expect rider.say("46").starts_with("ERR no_way_back ")
+  expect rider.say("next") == before
+}
+
+test "a mistyped sign can be taken back, once" {
+  var rider = after(["12 34 56 78 90", "yes", "34", "64"])
+  expect rider.say("undo").ends_with("NEXT 56 78 90 (9050 m to the finish)")
+  expect rider.say("undo").starts_with("ERR nothing_to_undo ")
+}
+
+test "undo doesn't bring back an earlier route" {
+  var rider = after(["12 34 56 78", "yes", "34", "79 12 34", "yes"])
+  expect rider.say("undo").starts_with("ERR nothing_to_undo ")
+}

@@ -12,4 +12,7 @@ pub table Refusal | message: Str {
   not_asked       | "I haven't asked you that."
   answer_first    | "Answer my question first, or type no."
   not_riding      | "Confirm a route first. It takes at least two numbers."
+  no_such_sign    | "No path from your route leads to a sign with that number."
+  no_way_back     | "Every way from there back to your route is closed."
+  nothing_to_undo | "There's no sign to take back."
 }

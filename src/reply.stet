@@ -3,7 +3,7 @@ import ./fit { Fit, Visit }
 import ./network { JunctionId, Network }
 import ./proposal { Blocked, Proposal }
 import ./refusal { Refusal }
-import ./ride { Ride }
+import ./ride { Position, Ride }
 import ./route { Route }
 
 pub const hello = "HELLO Type your junction numbers, or help.\n"
@@ -18,6 +18,7 @@ pub const help = """
   help no                drops the question
   help at N, or just N   reports the sign in front of you
   help next              repeats the next few numbers
+  help undo              takes back the last sign that you reported
   help where N           lists the junctions that have a number
   help quit              ends the connection
   OK
@@ -96,9 +97,33 @@ fn closed_line(network: Network, from: JunctionId, to: JunctionId) -> Text {
 
 pub fn progress(ride: Ride) -> Text {
   ahead = ride.ahead
-  here = "at {place(ahead.network, ahead.start())}\n"
-  if ride.has_arrived() { return here + "ARRIVED\n" }
-  here + "NEXT {numbers(ahead.network, ride.upcoming())} ({ahead.metres()} m to the finish)\n"
+  var text = "at {place(ahead.network, ahead.start())}\n"
+  if ride.has_arrived() { return text + "ARRIVED\n" }
+  if ride.links_back > 0 {
+    way_back = numbers(ahead.network, ahead.junctions[..=ride.links_back])
+    meeting = place(ahead.network, ahead.junctions[ride.links_back])
+    text.add("back {way_back}, to rejoin your route at {meeting}\n")
+  }
+
+  text + "NEXT {numbers(ahead.network, ride.upcoming())} ({ahead.metres()} m to the finish)\n"
+}
+
+pub fn which_position(ride: Ride, options: [Position]) -> Text {
+  ahead = ride.ahead
+  var text = ""
+  for index, option in options {
+    rest = ahead.after(option.links_followed)
+    how: Text = if option.links_strayed == 0 {
+      "on your route"
+    } else {
+      "having left your route at {ahead.network.number_of(rest.start())}"
+    }
+
+    here = place(ahead.network, option.junction)
+    text.add("pick {index + 1}: {here}, {how} with {rest.metres()} m to go\n")
+  }
+
+  text + "CHOOSE Where are you?\n"
 }
 
 // ## Naming junctions

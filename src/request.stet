@@ -12,6 +12,7 @@ pub type Request =
   | no
   | sign(Number)
   | next
+  | undo
   | places(Number)
   | help
   | quit
@@ -27,6 +28,7 @@ pub fn parse(line: [u8]) -> Request {
     ["no"] => :no
     ["at", word] => :sign(number_from(word))
     ["next"] => :next
+    ["undo"] => :undo
     ["where", word] => :places(number_from(word))
     ["help"] => :help
     ["quit"] => :quit

@@ -1,0 +1,43 @@
+// Works out where a rider is from the number on a sign.
+import ./explore
+import ./network { JunctionId, Number }
+import ./ride { Position, Ride }
+
+// Returns each position that the rider could well be in, which is none if no path leads to such a
+// sign. They may have gone wrong where they were last seen, or ridden on without reporting first.
+pub fn locate(ride: Ride, sign: Number) -> List<Position> {
+  if ride.links_to_expected(sign) is some(links_followed) {
+    return [
+      Position { junction: ride.ahead.junctions[links_followed], links_followed, links_strayed: 0 },
+    ]
+  }
+
+  near_last_seen = positions_near(ride, ride.ahead.junctions[..1], sign)
+  further_on = positions_near(ride, ride.ahead.junctions, sign)
+    .filter(position => { not near_last_seen.any(near => covers(ride, near, position)) })
+
+  near_last_seen + further_on
+}
+
+// `stretch` is the first part of the route ahead.
+fn positions_near(ride: Ride, stretch: [JunctionId], sign: Number) -> List<Position> {
+  network = ride.ahead.network
+  var positions = List<Position>()
+
+  // Closed paths count, since a lost rider may have got past the barrier.
+  for way in explore.ways_to_near_goals(network, stretch, :all_paths, network.numbered(sign)) {
+    links_strayed = way.size - 1
+    for links_followed, id in stretch {
+      if id == way[0] {
+        positions.push(Position { junction: way[links_strayed], links_followed, links_strayed })
+      }
+    }
+  }
+
+  positions
+}
+
+// Whether the way back from `near` can rejoin where `other` left, so that there's no need to ask.
+fn covers(ride: Ride, near: Position, other: Position) -> Bool {
+  near.junction == other.junction and other.links_followed <= ride.rejoin_limit(near.links_strayed)
+}
