@@ -20,12 +20,29 @@ pub type Dialogue {
   ride: Ride? = none,
   ride_before_sign: Ride? = none,  // for undo
 }
+  claim @ride_before_sign is none or finish_of(@ride_before_sign) == finish_of(@ride)
+
+spec fn finish_of(ride: Ride?) -> JunctionId? { ride?.ahead.junctions.last() }
 
 pub fn Dialogue.new(network: Frozen<Network>) -> Dialogue { Dialogue { network } }
 
 pub fn Dialogue.is_riding(self) -> Bool { @ride is some(ride) and not ride.has_arrived() }
 
 pub fn Dialogue.respond(edit self, request: Request) -> Text {
+  // Only a yes starts a ride, or changes where it ends.
+  claim request is :yes or finish_of(@ride) == finish_of(old @ride)
+
+  // A yes is accepted exactly when a route is on offer, and the ride is then that route.
+  claim if request is :yes {
+    if old @question is some(:confirm(offered)) {
+      succeeds and @ride is some(ride) and identical(ride.ahead, offered.route)
+    } else {
+      fails
+    }
+  }
+
+  claim if fails { identical(self, old self) }
+
   match request {
     :plan(scribble) => {
       if not @network.junctions.any(each => scribble.may_start_at(each)) { fail Refusal.no_area }
@@ -88,7 +105,6 @@ fn Dialogue.offer(edit self, whole: Fit) -> Text {
 
 fn Dialogue.confirm(edit self) -> Text {
   some(:confirm(proposed)) = @question else fail Refusal.not_asked
-  @ride_before_sign = none
   @continue_on(Ride(proposed.route))
 }
 
@@ -108,18 +124,19 @@ fn Dialogue.report(edit self, sign: Number) -> Text {
 fn Dialogue.move_to(edit self, position: Position) -> Text {
   ride = @ride else panic("a position comes from a ride")
   moved = ride.moved_to(position) else fail Refusal.no_way_back
-  @ride_before_sign = ride
-  @continue_on(moved)
+  @continue_on(moved, before_sign: ride)
 }
 
 fn Dialogue.undo(edit self) -> Text {
   if @question is not none { fail Refusal.answer_first }
-  earlier = @ride_before_sign.take() else fail Refusal.nothing_to_undo
-  @continue_on(earlier)
+  @continue_on(@ride_before_sign else fail Refusal.nothing_to_undo)
 }
 
-fn Dialogue.continue_on(edit self, ride: Ride) -> Text {
+fn Dialogue.continue_on(edit self, ride: Ride, before_sign: Ride? = none) -> Text {
+  proved require before_sign is none or finish_of(before_sign) == finish_of(ride)
+
   @ride = ride
+  @ride_before_sign = before_sign
   @question = none
   reply.progress(ride)
 }

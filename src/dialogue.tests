@@ -1,4 +1,6 @@
+import random
 import ./sample
+import ./small_world
 
 fn Dialogue.say(edit self, line: Str) -> Text {
   (@respond(request.parse(line)) catch reason { reply.refused(reason) }).trim_suffix("\n")
@@ -182,4 +184,67 @@ test "a mistyped sign can be taken back, once" {
 test "undo doesn't bring back an earlier route" {
   var rider = after(["12 34 56 78", "yes", "34", "79 12 34", "yes"])
   expect rider.say("undo").starts_with("ERR nothing_to_undo ")
+}
+
+// ## Whole conversations in generated networks
+
+// The length of a walk, taken from the supplied paths alone.
+fn measure(world: Network, walk: [JunctionId]) -> Int {
+  var total = 0
+  for i in 1..walk.size {
+    ends = (walk[i - 1], walk[i])
+    joining = world.paths.filter(p => p.is_open and ((p.a, p.b) == ends or (p.b, p.a) == ends))
+    total += joining.map(path => Int(path.metres)).min() else panic("no open path joins them")
+  }
+
+  total
+}
+
+fn signs_on(world: Network, walk: [JunctionId]) -> Text {
+  walk.map(id => "{world.junctions[id].number}").join(" ")
+}
+
+// Mostly a line that moves the conversation on, and sometimes any line at all.
+fn draw_line(edit rng: random.Rng, last_reply: Str) -> Text {
+  numbers = List.filled_by(2 + rng.below(7), _ => "{small_world.draw_number(edit rng)}")
+  (string, sign, pick) = (numbers.join(" "), numbers[0], "pick {1 + rng.below(3)}")
+  if rng.below(4) == 0 {
+    lines: List<Text> = [string, sign, pick, "yes", "no", "next", "undo"]
+    return lines[rng.below(lines.size)]
+  }
+
+  if last_reply.contains("CHOOSE") { return pick }
+  if last_reply.contains("CONFIRM") { return "yes" }
+  if last_reply.starts_with("at ") { sign } else { string }
+}
+
+test "whatever a rider types, they're told open routes and exact distances" {
+  var rng = random.new(4), heard = Set<Text>()
+  for _ in 0..1000 {
+    world = small_world.draw(edit rng)
+    var rider = Dialogue(world), said = ""
+    for _ in 0..50 {
+      line = draw_line(edit rng, said)
+      said = rider.say(line)
+      heard.extend(said.words().map(word => "{word}"))
+
+      if said.contains("CONFIRM") {
+        some(:confirm(offered)) = rider.question else panic("nothing is on offer")
+        walk = offered.route.junctions
+        expect said.starts_with("route {signs_on(world, walk)}\n")
+        expect said.contains("\ndistance {measure(world, walk)} m = ")
+      }
+
+      if said.starts_with("at ") {
+        walk = (rider.ride else panic("there's no ride")).ahead.junctions
+        next = "NEXT {signs_on(world, walk[1..].first_items(3))} ({measure(world, walk)} m "
+        expect said.contains(if walk.size == 1 { "ARRIVED" } else { next })
+        if line.to_int() is some(sign) { expect said.starts_with("at {sign} J{Int(walk[0])} ") }
+      }
+    }
+  }
+
+  for word in ["detour", "blocked", "rejoin", "Where", "no_way_back", "ARRIVED"] {
+    expect heard.has(word)
+  }
 }
