@@ -10,6 +10,8 @@ type Explorer { network: read Network, passage: Passage, search: graph.Search }
 
 fn Explorer.new(network: Network, starts: [JunctionId], passage: Passage) -> Explorer {
   var search = graph.Search.new(network.junctions.size)
+
+  // allow(slow-guard): it's one more pass over the starts, once for each search.
   search.start(starts.map(id => graph.Step { to: Int(id), cost: 0 }))
   Explorer { network, passage, search }
 }
@@ -54,7 +56,7 @@ pub fn ways_to_near_goals(
   goal_set = Set.of(goals)
   var explorer = Explorer(network, starts, passage)
   var ways = List<List<JunctionId>>(), radius: Int? = none
-  while explorer.next() is some((id, metres)) {
+  while ways.size < goal_set.size and explorer.next() is some((id, metres)) {
     if radius is some(limit) and metres > limit { break }
     if goal_set.has(id) {
       if radius is none { radius = 2 * metres }

@@ -1,4 +1,5 @@
 // Handles one connection: it reads each line, and sends the reply.
+import cores
 import net
 import server/listener
 import ./dialogue { Dialogue }
@@ -16,6 +17,7 @@ pub const options: listener.Options = listener.Options {
   read_timeout: 2m,
   shutdown_timeout: 4s,
   files_per_connection: 0,
+  memory_per_connection: 64 << 10,
 }
 
 pub fn handle_connection(edit connection: listener.Connection, network: Frozen<Network>) {
@@ -29,7 +31,7 @@ pub fn handle_connection(edit connection: listener.Connection, network: Frozen<N
     // safe while no command reaches beyond its own connection.
     {
       asked = read_request(edit connection)
-      connection.send(dialogue.respond(asked))
+      connection.send(respond(edit dialogue, asked))
       if asked is :quit { return }
     } catch Refusal(reason) {
       connection.send(reply.refused(reason))
@@ -44,6 +46,20 @@ fn read_request(edit connection: listener.Connection) -> Request {
   }
 
   request.parse(line)
+}
+
+// A fit looks at the whole network, so it runs on a helper thread, and riders don't wait for it.
+fn respond(edit dialogue: Dialogue, asked: Request) -> Text {
+  if asked is not :plan(_) | :pick(_) { return dialogue.respond(asked) }
+
+  (updated, text) = cores.compute(() => {
+    var draft = copy dialogue
+    answer = draft.respond(asked)
+    (draft, answer)
+  }) else fail listener.EndReason.aborted
+
+  dialogue = updated
+  text
 }
 
 // The listener calls this whenever a connection ends, unless handle_connection returned normally.

@@ -1,0 +1,80 @@
+// Runs the built server on a grid the size of the Dutch network, with the longest strings that it
+// allows and many riders at once. PROGRAM is the server's path, and PORT is a free port.
+import exec
+import io
+import net
+import random
+import settings
+import unix
+
+const side = 100
+const link_metres = 1500
+
+fn grid_text(numbers: [Int]) -> Text {
+  var text = "area Grid\n"
+  for i, number in numbers {
+    text.add("junction {i} {number} J{i}\n")
+    if i % side > 0 { text.add("path {i - 1} {i} {link_metres}\n") }
+    if i >= side { text.add("path {i - side} {i} {link_metres}\n") }
+  }
+
+  text
+}
+
+fn spaced(numbers: [Int]) -> Text { numbers.map(number => "{number}").join(" ") }
+
+fn send(rider: net.Conn, line: Str) { rider.add("{line}\n".bytes) }
+
+// Reads one whole reply, which has to contain `wanted`.
+fn expect_reply(rider: net.Conn, wanted: Str) {
+  var text = ""
+  while not (text.ends_with("\n") and text.lines().any(line => line[0] is 'A'..='Z')) {
+    text.add((rider.next() else panic("the server hung up")).utf8_lossy())
+  }
+
+  if not text.contains(wanted) {
+    Log.line("wanted {wanted}, but got {text}")
+    panic("wrong reply")
+  }
+}
+
+fn main() {
+  var rng = random.new(1)
+  numbers = List.filled_by(side * side, _ => 1 + rng.below(99))
+  io.save("grid.txt", grid_text(numbers))
+
+  program = Env.get("PROGRAM") else panic("PROGRAM isn't set")
+  port = settings.port("PORT") else panic("PORT isn't set")
+  command = exec.any_program(program, ["--listen", "127.0.0.1:{port}", "--network", "grid.txt"])
+  :started(server) = exec.start(command, exec.Start { output: :pipe, error: :inherit })
+    else panic("the server didn't start")
+  if Exec.stream(server, :output)?.next() is none { panic("the server didn't start") }
+
+  // Out along the first row and back along the second, with every tenth number mistyped.
+  route = numbers[..side] + numbers[side..2 * side].reversed()
+  scribble = List.filled_by(route.size, i => if i % 10 == 5 { 999 } else { route[i] })
+  nonsense = List.filled_by(200, _ => 1 + rng.below(99))
+
+  var riders = List<net.Conn>()
+  for _ in 0..100 { riders.push(net.connect("127.0.0.1", port)) }
+  for rider in riders { expect_reply(rider, "HELLO") }
+
+  exchanges: List<(Text, Text)> = [
+    (spaced(nonsense), "ERR no_fit"),
+    (spaced(scribble), "route {spaced(route)}\n"),
+    ("yes", "NEXT {spaced(route[1..4])} ({199 * link_metres} m "),
+    ("{route[3]}", "NEXT {spaced(route[4..7])} ({196 * link_metres} m "),
+    ("{numbers[2 * side + 3]}", "pick 1: {numbers[2 * side + 3]} J{2 * side + 3} "),
+    ("pick 1", "({198 * link_metres} m "),
+  ]
+  for (line, wanted) in exchanges {
+    for rider in riders { send(rider, line) }
+    for rider in riders { expect_reply(rider, wanted) }
+  }
+
+  // On Windows, :term is a kill.
+  stopped = exec.stop(server, :term, 10s)
+  if stopped is not :exited(0) and Process.system() is not :windows {
+    panic("the server didn't stop cleanly")
+  }
+}
