@@ -45,7 +45,11 @@ pub fn Dialogue.respond(edit self, request: Request) -> Text {
 
   match request {
     :plan(scribble) => {
-      if not @network.junctions.any(each => scribble.may_start_at(each)) { fail Refusal.no_area }
+      if scribble.area is not none
+          and not @network.junctions.any(each => scribble.may_start_at(each)) {
+        fail Refusal.no_area
+      }
+
       @search(scribble, [])
     }
     :pick(choice) => @pick(choice)

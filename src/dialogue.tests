@@ -70,6 +70,11 @@ test "nothing is offered for a string that doesn't fit, or that a closure blocks
   expect rider.say("yes").starts_with("ERR not_asked ")
 }
 
+test "nothing fits an empty network" {
+  var rider = Dialogue(sample.parse(""))
+  expect rider.say("12 34").starts_with("ERR no_fit ")
+}
+
 test "a route that was turned down can't be confirmed" {
   var rider = after(["12 34 56 78", "no"])
   expect rider.say(each("yes", "no", "pick 1")).starts_with("ERR not_asked ")
