@@ -12,3 +12,14 @@
 4. My numbers are changed as little as possible, and I'm told of every change.
 5. No route becomes my ride until I've said yes to it.
 6. However lost I get, my ride still ends where I said that it would.
+
+## Other rules
+- A string gets one repair for every three numbers, rounded down, or one more if all its repairs are skips.
+- The fewest repairs win, and then the fewest mistyped numbers. Any number may be a slip for any other, and none is ever dropped.
+- A repair may turn back the way that it came, since rides there and back do.
+- A string is fitted as if every path were open. Each closed one is then replaced by the shortest open way between its ends, and if there's none, the route is refused and the closure named.
+- A sign that's one of the next three numbers, or the one last reported, is believed at once.
+- Any other sign is looked for twice: from where the rider was last seen, and from the whole route ahead. Each search finds the nearest junction with that number, and any up to twice as far. If that leaves several positions, the rider is asked.
+- A way back rejoins where the rider left the route, or up to three junctions past where they'd have been by now, but never past a point where the route revisits a junction. It goes to the nearest of those, unless a way that's at most twice as long leaves less to ride.
+- Signs and `undo` are refused while a question is open. A new string replaces the question, and a refused line leaves it open.
+- A bad line never closes the connection. Silence does, after 6 hours on a ride and 15 minutes otherwise, or 2 minutes partway through a line.
