@@ -30,6 +30,21 @@ test "a proposal gives its repairs, its detours and its distance" {
     """
 }
 
+test "every closure is named, each with its detour" {
+  var rider = after([])
+  expect rider.say("78 90 21 90 78") == """
+    route 78 90 64 21 64 90 78
+    from 78 Odijk (Kromme Rijn)
+    to 78 Odijk (Kromme Rijn)
+    closed 90 Werkhoven (Kromme Rijn) to 21 Cothen (Kromme Rijn)
+    detour 90 64 21
+    closed 21 Cothen (Kromme Rijn) to 90 Werkhoven (Kromme Rijn)
+    detour 21 64 90
+    distance 25600 m = 3300 + 3400 + 6100 + 6100 + 3400 + 3300
+    CONFIRM Ride this route? Type yes or no.
+    """
+}
+
 test "a string that fits two places can't be confirmed until one is picked" {
   var rider = after([])
   expect rider.say("12 34 56") == """
@@ -41,6 +56,31 @@ test "a string that fits two places can't be confirmed until one is picked" {
   expect rider.say("pick 0").starts_with("ERR no_such_option ")
   expect rider.say("pick 3").starts_with("ERR no_such_option ")
   expect rider.say("pick 2").contains("to 56 Amerongen (Heuvelrug)\ndistance 9000 m")
+}
+
+test "a tie of three is asked about, and any of them can be picked" {
+  var rider = after([])
+  expect rider.say("12 34 34 56 78") == """
+    pick 1: 12 34 [12] 34 56 78, via 12 Utrecht (Kromme Rijn)
+    pick 2: 12 34 [56] 34 56 78, via 56 Bunnik (Kromme Rijn)
+    pick 3: 12 34 [55] 34 56 78, via 55 Fort Vechten (Kromme Rijn)
+    CHOOSE These fit equally well. Which do you mean?
+    """
+  expect rider.say("yes").starts_with("ERR not_asked ")
+
+  (choice, skipped) = each((1, 12), (2, 56), (3, 55))
+  expect rider.say("pick {choice}").starts_with("route 12 34 {skipped} 34 56 78\n")
+}
+
+test "a tie among as many places as there are in the country lists them all" {
+  areas = List.filled_by(100, i => {
+    "area A{i}\njunction a{i} 1 Dam\njunction b{i} 2 Brug\npath a{i} b{i} {500 + i}\n"
+  })
+
+  var rider = Dialogue(sample.parse(areas.join("")))
+  options = List.filled_by(100, i => "pick {i + 1}: 1 2, from 1 Dam (A{i})\n")
+  expect rider.say("1 2") == options.join("") + "CHOOSE These fit equally well. Which do you mean?"
+  expect rider.say("pick 100").contains("to 2 Brug (A99)\ndistance 599 m")
 }
 
 test "each gap that can be filled two ways gets its own question" {
@@ -189,6 +229,49 @@ test "a mistyped sign can be taken back, once" {
 test "undo doesn't bring back an earlier route" {
   var rider = after(["12 34 56 78", "yes", "34", "79 12 34", "yes"])
   expect rider.say("undo").starts_with("ERR nothing_to_undo ")
+}
+
+// ## While a question is open
+
+// A rider with a sign to take back, who has been asked each kind of question.
+fn asked_on_a_ride() -> Dialogue {
+  rider = after(["35 56 57 79", "yes", "56", each("12 34 56", "79 12 34", "77")])
+  expect rider.question is not none and rider.ride_before_sign is not none
+  rider
+}
+
+test "signs and undo wait until the question is dropped" {
+  var rider = asked_on_a_ride()
+  for line in ["undo", "57", "at 57"] { expect rider.say(line).starts_with("ERR answer_first ") }
+
+  expect rider.say("no") == "OK"
+  expect rider.say("next").starts_with("at 56 Bunnik ")
+  expect rider.say("undo").starts_with("at 35 De Uithof ")
+}
+
+test "a line that's refused, or only looks something up, leaves the question open" {
+  asked = asked_on_a_ride()
+  var rider = copy asked
+  for (line, ending) in [
+    ("1 2 3", "ERR no_fit "),
+    ("12 34 in Texel", "ERR no_area "),
+    ("21 45 46", "ERR blocked "),
+    ("pick 3", "ERR "),
+    ("where 13", "ERR no_junction "),
+    ("where 12", "OK"),
+    ("help", "OK"),
+    ("next", "NEXT 57 79 "),
+  ] {
+    expect rider.say(line).lines().last()?.starts_with(ending) == true
+    expect rider == asked
+  }
+}
+
+test "a new string replaces the question" {
+  var rider = asked_on_a_ride()
+  expect rider.say("64 21 45").starts_with("route 64 21 45\n")
+  expect rider.say("pick 1").starts_with("ERR not_asked ")
+  expect rider.say("yes").ends_with("NEXT 21 45 (9800 m to the finish)")
 }
 
 // ## Whole conversations in generated networks
