@@ -22,4 +22,5 @@
 - Any other sign is looked for twice: from where the rider was last seen, and from the whole route ahead. Each search finds the nearest junction with that number, and any up to twice as far. If that leaves several positions, the rider is asked.
 - A way back rejoins where the rider left the route, or up to three junctions past where they'd have been by now, but never past a point where the route revisits a junction. It goes to the nearest of those, unless a way that's at most twice as long leaves less to ride.
 - Signs and `undo` are refused while a question is open. A new string replaces the question, and a refused line leaves it open.
-- A bad line never closes the connection. Silence does, after 6 hours on a ride and 15 minutes otherwise, or 2 minutes partway through a line.
+- A connection that begins as a browser's does, with HTTP, TLS or STUN, is closed, so that a web page can't send commands.
+- A rider's bad line never closes the connection. Silence does, after 6 hours on a ride and 15 minutes otherwise, or 2 minutes partway through a line.

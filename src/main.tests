@@ -46,6 +46,26 @@ test "a bad line is refused, and the connection stays open" {
   })
 }
 
+test "a line may have 2,048 bytes, and a longer one doesn't end the ride" {
+  with_server(() => {
+    connect("ann")
+    _ = say("ann", "12 34 56 78\nyes")
+    expect say("ann", "56".pad_end(2049)).starts_with("ERR too_long ")
+    expect say("ann", "34".pad_end(2048)).ends_with("NEXT 56 78 (5750 m to the finish)")
+  })
+}
+
+test "a browser is hung up on, but the same line from a rider is only refused" {
+  with_server(() => {
+    for client in ["browser", "ann"] { connect(client) }
+    expect write_bytes("browser", "GET / HTTP/1.1\r\n", 1s).is_closed()
+
+    _ = say("ann", "help")
+    expect say("ann", "GET / HTTP/1.1").starts_with("ERR unknown ")
+    expect say("ann", "where 8").ends_with("\nOK")
+  })
+}
+
 test "riders who talk at once each get their own route" {
   with_server(() => {
     replies = simulate(only: [], () => tasks.map_index(4, i => {
@@ -71,6 +91,43 @@ test "a rider may be silent for hours, but someone who isn't riding may not" {
 
     wait(7h)
     expect receive("ann") == "BYE You've been silent for too long.\n"
+  })
+}
+
+test "each kind of silence is allowed for just as long as it should be" {
+  (typed, allowed) = each(
+    ("", 15m),
+    ("12 34 56 78\n", 15m),
+    ("12 34 56 78\nyes\n", 6h),
+    ("12 34 56 78\nyes\n33\n", 6h),
+    ("12 34 56 78\nyes\nwehre\n", 6h),
+    ("12 34 56 78\nyes\n12 34 56\n", 6h),
+    ("12 34 56 78\nyes\n78\n", 15m),
+    ("12 3", 2m),
+    ("12 34 56 78\nyes\n3", 2m),
+  )
+  with_server(() => {
+    connect("ann")
+    _ = write_bytes("ann", typed, 1s)
+    wait(allowed - 3s)
+    expect receive("ann") == ""
+
+    wait(3s)
+    last = write_bytes("ann", "", 1s)
+    expect last.bytes() == "BYE You've been silent for too long.\n"
+    expect last.is_closed()
+  })
+}
+
+test "a line that arrives in slow pieces is read whole" {
+  with_server(() => {
+    connect("ann")
+    for piece in ["12 3", "4 56"] {
+      expect write_bytes("ann", piece, 1s).bytes().is_empty()
+      wait(115s)
+    }
+
+    expect say("ann", " 78").starts_with("route 12 34 56 78\n")
   })
 }
 
