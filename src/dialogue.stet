@@ -15,16 +15,25 @@ type Question =
   | which_position(List<Position>)
 
 pub type Dialogue {
-  network: Frozen<Network>,
+  pub readonly network: Frozen<Network>,
   question: Question? = none,
   ride: Ride? = none,
   ride_before_sign: Ride? = none,  // for undo
 }
   claim @ride_before_sign is none or finish_of(@ride_before_sign) == finish_of(@ride)
 
+  // A route's own claims are about the network that it holds, and that's always this one.
+  claim if @question is some(:confirm(offered)) { offered.is_on(@network) }
+  claim if @ride is some(ride) { ride.ahead.is_on(@network) }
+  claim if @ride_before_sign is some(ride) { ride.ahead.is_on(@network) }
+
 spec fn finish_of(ride: Ride?) -> JunctionId? { ride?.ahead.junctions.last() }
 
-pub fn Dialogue.new(network: Frozen<Network>) -> Dialogue { Dialogue { network } }
+pub fn Dialogue.new(network: Frozen<Network>) -> Dialogue {
+  claim identical(result.network, network) and result.question is none and result.ride is none
+
+  Dialogue { network }
+}
 
 pub fn Dialogue.is_riding(self) -> Bool { @ride is some(ride) and not ride.has_arrived() }
 
@@ -42,6 +51,7 @@ pub fn Dialogue.respond(edit self, request: Request) -> Text {
   }
 
   claim if fails { identical(self, old self) }
+  claim identical(@network, old @network)
 
   match request {
     :plan(scribble) => {
@@ -138,6 +148,8 @@ fn Dialogue.undo(edit self) -> Text {
 
 fn Dialogue.continue_on(edit self, ride: Ride, before_sign: Ride? = none) -> Text {
   proved require before_sign is none or finish_of(before_sign) == finish_of(ride)
+  proved require ride.ahead.is_on(@network)
+  proved require if before_sign is some(earlier) { earlier.ahead.is_on(@network) }
 
   @ride = ride
   @ride_before_sign = before_sign

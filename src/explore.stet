@@ -36,6 +36,8 @@ fn Explorer.way_to(self, id: JunctionId) -> List<JunctionId> {
 }
 
 pub fn shortest_route(network: Frozen<Network>, from: JunctionId, to: JunctionId) -> Route? {
+  claim if result is some(route) { route.is_on(network) }
+
   var explorer = Explorer(network, [from], :open_paths)
   while explorer.next() is some((id, _)) {
     if id == to {

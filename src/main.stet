@@ -18,6 +18,11 @@ data Options is cli.Cli {
 
 // The exit code is 2 for a bad option, and 1 for any other failure.
 fn main() {
+  // Every rider is answered from the network that was loaded.
+  claim before talk.handle_connection(_, served) {
+    last network_file.parse returned loaded and identical(served.value, loaded)
+  }
+
   Options { listen: address, network: file } = cli.read<Options>("junctions")
   network = Frozen.of(network_file.parse(io.read_text(file.path())))
   has_listened = listener.serve(

@@ -7,11 +7,16 @@ import ./route { Route }
 // Each detour is the part of the route that stands in for a closed path.
 pub data Proposal { visits: List<Visit>, detours: List<Route>, route: Route }
 
+pub spec fn Proposal.is_on(self, network: Network) -> Bool {
+  @route.is_on(network) and every detour in @detours { detour.is_on(network) }
+}
+
 // A closed path that has no way round.
 pub data Blocked { from: JunctionId, to: JunctionId }
 
 pub fn propose(network: Frozen<Network>, visits: [Visit]) -> Proposal {
   require not visits.is_empty()
+  claim if succeeds { result.is_on(network) }
 
   var junctions: List<JunctionId> = [visits[0].junction], detours = List<Route>()
   for i in 1..visits.size {

@@ -32,6 +32,7 @@ pub fn Ride.links_to_expected(self, sign: Number) -> Size? {
 pub fn Ride.advanced(self, links: Size) -> Ride {
   require links <= @ahead.links.size
   claim result.ahead.finish() == @ahead.finish()
+  claim result.ahead.is_on(@ahead.network)
 
   Ride { ahead: @ahead.after(links), links_back: max(@links_back - links, 0) }
 }
@@ -40,6 +41,7 @@ pub fn Ride.advanced(self, links: Size) -> Ride {
 pub fn Ride.moved_to(self, position: Position) -> Ride? {
   require position.links_followed <= @ahead.links.size
   claim if result is some(moved) { moved.ahead.finish() == @ahead.finish() }
+  claim if result is some(moved) { moved.ahead.is_on(@ahead.network) }
 
   left = @advanced(position.links_followed)
   if position.links_strayed == 0 {
@@ -52,6 +54,7 @@ pub fn Ride.moved_to(self, position: Position) -> Ride? {
 // Of the short ways back, takes the one that leaves the least to ride.
 fn Ride.rejoined(self, from: JunctionId, links_strayed: Size) -> Ride? {
   claim if result is some(moved) { moved.ahead.finish() == @ahead.finish() }
+  claim if result is some(moved) { moved.ahead.is_on(@ahead.network) }
 
   goals = @ahead.junctions[@links_back..=@rejoin_limit(links_strayed)]
   ways = explore.ways_to_near_goals(@ahead.network, [from], :open_paths, goals)
@@ -69,6 +72,7 @@ fn Ride.rejoined(self, from: JunctionId, links_strayed: Size) -> Ride? {
 
 fn Ride.with_way_back(self, way: [JunctionId]) -> Ride {
   claim result.ahead.finish() == @ahead.finish()
+  claim result.ahead.is_on(@ahead.network)
 
   way_back = Route.along(@ahead.network, way) else panic("only open paths were explored")
   confirmed = @ahead.after(@links_back)

@@ -15,11 +15,11 @@ pub type Route {
     @network.has_open_path(@junctions[i], @junctions[i + 1], @links[i])
   }
 
+pub spec fn Route.is_on(self, network: Network) -> Bool { identical(@network.value, network) }
+
 // Returns none if there are no junctions, or no open path joins one of them to the next.
 pub fn Route.along(network: Frozen<Network>, junctions: [JunctionId]) -> Route? {
-  claim if result is some(route) {
-    route.junctions == junctions and identical(route.network, network)
-  }
+  claim if result is some(route) { route.junctions == junctions and route.is_on(network) }
 
   if junctions.is_empty() { return none }
   var links = List<Metres>()
@@ -43,7 +43,7 @@ pub fn Route.metres(self) -> Int {
 // The part that's left once `count` links have been ridden.
 pub fn Route.after(self, count: Size) -> Route {
   require count <= @links.size
-  claim result.junctions == @junctions[count..]
+  claim result.junctions == @junctions[count..] and result.is_on(@network)
   claim result.links.sum() == @links.sum() - @links[..count].sum()
 
   Route { network: @network, junctions: @junctions[count..], links: @links[count..] }
@@ -53,6 +53,7 @@ pub fn Route.after(self, count: Size) -> Route {
 pub fn Route.followed_by(self, rest: Route) -> Route {
   require rest.start() == @finish()
   claim result.start() == @start() and result.finish() == rest.finish()
+  claim result.is_on(@network)
 
   Route.along(@network, @junctions + rest.junctions[1..]) else panic("both are on one network")
 }

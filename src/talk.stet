@@ -21,6 +21,8 @@ pub const options: listener.Options = listener.Options {
 }
 
 pub fn handle_connection(edit connection: listener.Connection, network: Frozen<Network>) {
+  claim before Dialogue.respond(answering, _) { identical(answering.network, network) }
+
   var dialogue = Dialogue(network)
   connection.send(reply.hello)
   loop {
