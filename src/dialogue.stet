@@ -27,6 +27,11 @@ pub type Dialogue {
   claim if @ride is some(ride) { ride.ahead.is_on(@network) }
   claim if @ride_before_sign is some(ride) { ride.ahead.is_on(@network) }
 
+  // A question about where the rider is never outlives the ride that it's about.
+  claim if @question is some(:which_position(options)) {
+    @ride is some(ride) and every option in options { option.belongs_to(ride) }
+  }
+
 spec fn finish_of(ride: Ride?) -> JunctionId? { ride?.ahead.junctions.last() }
 
 pub fn Dialogue.new(network: Frozen<Network>) -> Dialogue {
@@ -49,6 +54,26 @@ pub fn Dialogue.respond(edit self, request: Request) -> Text {
       fails
     }
   }
+
+  // A sign puts the rider at a junction that shows it, or asks which of several they're at.
+  claim if request is :sign(number) and succeeds {
+    if @question is some(:which_position(options)) {
+      identical(@ride, old @ride)
+        and every option in options { @network.shows(option.junction, number) }
+    } else {
+      @ride is some(ride) and @network.shows(ride.ahead.start(), number)
+    }
+  }
+
+  // The ride then goes on from the junction that they pick.
+  claim if request is :pick(choice)
+      and old @question is some(:which_position(options))
+      and succeeds {
+    @ride is some(ride) and ride.ahead.start() == options[choice - 1].junction
+  }
+
+  // Signs and undo wait until a question has been answered.
+  claim if request is :sign(_) | :undo and old @question is not none { fails :answer_first }
 
   claim if fails { identical(self, old self) }
   claim identical(@network, old @network)
@@ -136,6 +161,8 @@ fn Dialogue.report(edit self, sign: Number) -> Text {
 }
 
 fn Dialogue.move_to(edit self, position: Position) -> Text {
+  proved require @ride is some(current) and position.belongs_to(current)
+
   ride = @ride else panic("a position comes from a ride")
   moved = ride.moved_to(position) else fail Refusal.no_way_back
   @continue_on(moved, before_sign: ride)

@@ -6,14 +6,19 @@ import ./route { Route }
 pub type Passage = open_paths | all_paths
 
 // Visits the junctions around some starting points, nearest first.
-type Explorer { network: read Network, passage: Passage, search: graph.Search }
+type Explorer {
+  network: read Network,
+  starts: [JunctionId],
+  passage: Passage,
+  search: graph.Search,
+}
 
 fn Explorer.new(network: Network, starts: [JunctionId], passage: Passage) -> Explorer {
   var search = graph.Search.new(network.junctions.size)
 
   // allow(slow-guard): it's one more pass over the starts, once for each search.
   search.start(starts.map(id => graph.Step { to: Int(id), cost: 0 }))
-  Explorer { network, passage, search }
+  Explorer { network, starts, passage, search }
 }
 
 // Returns the next junction and how many metres away it is. The starting points come first.
@@ -31,8 +36,18 @@ fn Explorer.next(edit self) -> (JunctionId, Int)? {
 
 // The shortest way from a start to a junction that `next` has returned, including both ends.
 fn Explorer.way_to(self, id: JunctionId) -> List<JunctionId> {
-  way = @search.paths.path(Int(id)) else panic("the junction has been visited")
-  way.nodes.map(node => JunctionId(node))
+  claim leads(result, @starts, [id])
+
+  found = @search.paths.path(Int(id)) else panic("the junction has been visited")
+  way = found.nodes.map(node => JunctionId(node))
+
+  // The library doesn't claim where its paths begin and end.
+  if not @starts.has(way[0]) or way.last() != id { panic("a way has the wrong ends") }
+  way
+}
+
+pub spec fn leads(way: [JunctionId], starts: [JunctionId], goals: [JunctionId]) -> Bool {
+  way.size > 0 and starts.has(way[0]) and goals.has(way[way.size - 1])
 }
 
 pub fn shortest_route(network: Frozen<Network>, from: JunctionId, to: JunctionId) -> Route? {
@@ -55,6 +70,8 @@ pub fn ways_to_near_goals(
   passage: Passage,
   goals: [JunctionId],
 ) -> List<List<JunctionId>> {
+  claim every way in result { leads(way, starts, goals) }
+
   goal_set = Set.of(goals)
   var explorer = Explorer(network, starts, passage)
   var ways = List<List<JunctionId>>(), radius: Int? = none

@@ -6,6 +6,8 @@ import ./ride { Position, Ride }
 // Returns each position that the rider could well be in, which is none if no path leads to such a
 // sign. They may have gone wrong where they were last seen, or ridden on without reporting first.
 pub fn locate(ride: Ride, sign: Number) -> List<Position> {
+  claim every position in result { explains(ride, sign, position) }
+
   if ride.links_to_expected(sign) is some(links_followed) {
     return [
       Position { junction: ride.ahead.junctions[links_followed], links_followed, links_strayed: 0 },
@@ -19,8 +21,15 @@ pub fn locate(ride: Ride, sign: Number) -> List<Position> {
   near_last_seen + further_on
 }
 
+pub spec fn explains(ride: Ride, sign: Number, position: Position) -> Bool {
+  position.belongs_to(ride) and ride.ahead.network.shows(position.junction, sign)
+}
+
 // `stretch` is the first part of the route ahead.
 fn positions_near(ride: Ride, stretch: [JunctionId], sign: Number) -> List<Position> {
+  proved require stretch.is_prefix_of(ride.ahead.junctions)
+  claim every position in result { explains(ride, sign, position) }
+
   network = ride.ahead.network
   var positions = List<Position>()
 

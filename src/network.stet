@@ -70,7 +70,13 @@ pub fn Network.open_link(self, from: JunctionId, to: JunctionId) -> Metres? {
 
 pub fn Network.number_of(self, id: JunctionId) -> Number { @junctions[id].number }
 
+pub spec fn Network.shows(self, id: JunctionId, number: Number) -> Bool {
+  Int(id) < @junctions.size and @junctions[id].number == number
+}
+
 pub fn Network.numbered(self, number: Number) -> List<JunctionId> {
+  claim every id in result { @shows(id, number) }
+
   var found = List<JunctionId>()
   for id: JunctionId, junction in @junctions {
     if junction.number == number { found.push(id) }

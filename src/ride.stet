@@ -14,6 +14,12 @@ pub type Ride { pub readonly ahead: Route, pub readonly links_back: Size = 0 }
 // A rider got to `junction` by following `ahead` for some links, and then straying for some more.
 pub data Position { junction: JunctionId, links_followed: Size, links_strayed: Size }
 
+// A rider who hasn't strayed is at the junction that they've followed the ride to.
+pub spec fn Position.belongs_to(self, ride: Ride) -> Bool {
+  @links_followed <= ride.ahead.links.size
+    and (@links_strayed > 0 or @junction == ride.ahead.junctions[@links_followed])
+}
+
 pub fn Ride.new(take route: Route) -> Ride { Ride { ahead: route } }
 
 pub fn Ride.has_arrived(self) -> Bool { @ahead.links.is_empty() }
@@ -22,6 +28,10 @@ pub fn Ride.upcoming(self) -> [JunctionId] { @ahead.junctions[1..].first_items(l
 
 // How many links ahead a sign is, if it's one that the rider has been told about.
 pub fn Ride.links_to_expected(self, sign: Number) -> Size? {
+  claim if result is some(links) {
+    links <= @ahead.links.size and @ahead.network.shows(@ahead.junctions[links], sign)
+  }
+
   index = @upcoming().find_where(id => @ahead.network.number_of(id) == sign)
 
   // Repeating a report mustn't carry the rider round a short loop.
@@ -40,6 +50,8 @@ pub fn Ride.advanced(self, links: Size) -> Ride {
 // The ride as it goes on from a position. Returns none if no open path leads back to the route.
 pub fn Ride.moved_to(self, position: Position) -> Ride? {
   require position.links_followed <= @ahead.links.size
+  proved require position.belongs_to(self)
+  claim if result is some(moved) { moved.ahead.start() == position.junction }
   claim if result is some(moved) { moved.ahead.finish() == @ahead.finish() }
   claim if result is some(moved) { moved.ahead.is_on(@ahead.network) }
 
@@ -53,6 +65,7 @@ pub fn Ride.moved_to(self, position: Position) -> Ride? {
 
 // Of the short ways back, takes the one that leaves the least to ride.
 fn Ride.rejoined(self, from: JunctionId, links_strayed: Size) -> Ride? {
+  claim if result is some(moved) { moved.ahead.start() == from }
   claim if result is some(moved) { moved.ahead.finish() == @ahead.finish() }
   claim if result is some(moved) { moved.ahead.is_on(@ahead.network) }
 
@@ -71,6 +84,7 @@ fn Ride.rejoined(self, from: JunctionId, links_strayed: Size) -> Ride? {
 }
 
 fn Ride.with_way_back(self, way: [JunctionId]) -> Ride {
+  claim way.first() == result.ahead.start()
   claim result.ahead.finish() == @ahead.finish()
   claim result.ahead.is_on(@ahead.network)
 
