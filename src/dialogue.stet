@@ -21,6 +21,7 @@ pub type Dialogue {
   ride_before_sign: Ride? = none,  // for undo
 }
   claim @ride_before_sign is none or finish_of(@ride_before_sign) == finish_of(@ride)
+  claim @ride_before_sign is none or confirmed_in(@ride_before_sign) == confirmed_in(@ride)
 
   // A route's own claims are about the network that it holds, and that's always this one.
   claim if @question is some(:confirm(offered)) { offered.is_on(@network) }
@@ -34,6 +35,10 @@ pub type Dialogue {
 
 spec fn finish_of(ride: Ride?) -> JunctionId? { ride?.ahead.junctions.last() }
 
+spec fn confirmed_in(ride: Ride?) -> [JunctionId] {
+  if ride is some(begun) { begun.confirmed } else { [] }
+}
+
 pub fn Dialogue.new(network: Frozen<Network>) -> Dialogue {
   claim identical(result.network, network) and result.question is none and result.ride is none
 
@@ -43,13 +48,18 @@ pub fn Dialogue.new(network: Frozen<Network>) -> Dialogue {
 pub fn Dialogue.is_riding(self) -> Bool { @ride is some(ride) and not ride.has_arrived() }
 
 pub fn Dialogue.respond(edit self, request: Request) -> Text {
-  // Only a yes starts a ride, or changes where it ends.
+  // Only a yes starts a ride, or changes the route that it follows or where it ends.
   claim request is :yes or finish_of(@ride) == finish_of(old @ride)
+  claim request is :yes or confirmed_in(@ride) == confirmed_in(old @ride)
 
   // A yes is accepted exactly when a route is on offer, and the ride is then that route.
   claim if request is :yes {
     if old @question is some(:confirm(offered)) {
-      succeeds and @ride is some(ride) and identical(ride.ahead, offered.route)
+      succeeds
+        and @ride is some(ride)
+        and identical(ride.ahead, offered.route)
+        and ride.confirmed == offered.route.junctions
+        and ride.links_back == 0
     } else {
       fails
     }
@@ -175,6 +185,7 @@ fn Dialogue.undo(edit self) -> Text {
 
 fn Dialogue.continue_on(edit self, ride: Ride, before_sign: Ride? = none) -> Text {
   proved require before_sign is none or finish_of(before_sign) == finish_of(ride)
+  proved require before_sign is none or confirmed_in(before_sign) == ride.confirmed
   proved require ride.ahead.is_on(@network)
   proved require if before_sign is some(earlier) { earlier.ahead.is_on(@network) }
 

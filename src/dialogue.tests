@@ -249,6 +249,8 @@ test "signs and undo wait until the question is dropped" {
   expect rider.say("undo").starts_with("at 35 De Uithof ")
 }
 
+fn is_same(a: Ride?, b: Ride?) -> Bool { a?.ahead == b?.ahead and a?.links_back == b?.links_back }
+
 test "a line that's refused, or only looks something up, leaves the question open" {
   asked = asked_on_a_ride()
   var rider = copy asked
@@ -263,7 +265,9 @@ test "a line that's refused, or only looks something up, leaves the question ope
     ("next", "NEXT 57 79 "),
   ] {
     expect rider.say(line).lines().last()?.starts_with(ending) == true
-    expect rider == asked
+    expect rider.question == asked.question
+    expect is_same(rider.ride, asked.ride)
+      and is_same(rider.ride_before_sign, asked.ride_before_sign)
   }
 }
 

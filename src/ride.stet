@@ -8,8 +8,22 @@ const lookahead = 3
 
 // `ahead` starts where the rider was last seen. If that's off the confirmed route, its first
 // `links_back` links are the way back.
-pub type Ride { pub readonly ahead: Route, pub readonly links_back: Size = 0 }
+pub type Ride {
+  pub readonly ahead: Route,
+  pub readonly links_back: Size = 0,
+  pub readonly confirmed: ProofOnly<List<JunctionId>>,
+}
   claim @links_back <= @ahead.links.size
+
+  // After any way back, the ride follows the confirmed route to its end.
+  claim is_tail(@on_route(), @confirmed)
+
+// What's left to ride of the confirmed route.
+pub spec fn Ride.on_route(self) -> [JunctionId] { @ahead.junctions[@links_back..] }
+
+spec fn is_tail(tail: [JunctionId], whole: [JunctionId]) -> Bool {
+  tail.size <= whole.size and tail == whole[whole.size - tail.size..]
+}
 
 // A rider got to `junction` by following `ahead` for some links, and then straying for some more.
 pub data Position { junction: JunctionId, links_followed: Size, links_strayed: Size }
@@ -20,7 +34,9 @@ pub spec fn Position.belongs_to(self, ride: Ride) -> Bool {
     and (@links_strayed > 0 or @junction == ride.ahead.junctions[@links_followed])
 }
 
-pub fn Ride.new(take route: Route) -> Ride { Ride { ahead: route } }
+pub fn Ride.new(take route: Route) -> Ride {
+  Ride { confirmed: proof_only(route.junctions), ahead: route }
+}
 
 pub fn Ride.has_arrived(self) -> Bool { @ahead.links.is_empty() }
 
@@ -43,8 +59,13 @@ pub fn Ride.advanced(self, links: Size) -> Ride {
   require links <= @ahead.links.size
   claim result.ahead.finish() == @ahead.finish()
   claim result.ahead.is_on(@ahead.network)
+  claim result.confirmed == @confirmed
 
-  Ride { ahead: @ahead.after(links), links_back: max(@links_back - links, 0) }
+  Ride {
+    ahead: @ahead.after(links),
+    links_back: max(@links_back - links, 0),
+    confirmed: @confirmed,
+  }
 }
 
 // The ride as it goes on from a position. Returns none if no open path leads back to the route.
@@ -54,6 +75,7 @@ pub fn Ride.moved_to(self, position: Position) -> Ride? {
   claim if result is some(moved) { moved.ahead.start() == position.junction }
   claim if result is some(moved) { moved.ahead.finish() == @ahead.finish() }
   claim if result is some(moved) { moved.ahead.is_on(@ahead.network) }
+  claim if result is some(moved) { moved.confirmed == @confirmed }
 
   left = @advanced(position.links_followed)
   if position.links_strayed == 0 {
@@ -68,6 +90,7 @@ fn Ride.rejoined(self, from: JunctionId, links_strayed: Size) -> Ride? {
   claim if result is some(moved) { moved.ahead.start() == from }
   claim if result is some(moved) { moved.ahead.finish() == @ahead.finish() }
   claim if result is some(moved) { moved.ahead.is_on(@ahead.network) }
+  claim if result is some(moved) { moved.confirmed == @confirmed }
 
   goals = @ahead.junctions[@links_back..=@rejoin_limit(links_strayed)]
   ways = explore.ways_to_near_goals(@ahead.network, [from], :open_paths, goals)
@@ -87,11 +110,16 @@ fn Ride.with_way_back(self, way: [JunctionId]) -> Ride {
   claim way.first() == result.ahead.start()
   claim result.ahead.finish() == @ahead.finish()
   claim result.ahead.is_on(@ahead.network)
+  claim result.confirmed == @confirmed
 
   way_back = Route.along(@ahead.network, way) else panic("only open paths were explored")
-  confirmed = @ahead.after(@links_back)
-  meeting = confirmed.junctions.find(way_back.finish()) else panic("the way ends on the route")
-  Ride { ahead: way_back.followed_by(confirmed.after(meeting)), links_back: way_back.links.size }
+  rest = @ahead.after(@links_back)
+  meeting = rest.junctions.find(way_back.finish()) else panic("the way ends on the route")
+  Ride {
+    ahead: way_back.followed_by(rest.after(meeting)),
+    links_back: way_back.links.size,
+    confirmed: @confirmed,
+  }
 }
 
 // How many links along `ahead` a rider who strayed from its start may rejoin it. A round trip

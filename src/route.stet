@@ -53,7 +53,7 @@ pub fn Route.after(self, count: Size) -> Route {
 pub fn Route.followed_by(self, rest: Route) -> Route {
   require rest.start() == @finish()
   claim result.start() == @start() and result.finish() == rest.finish()
-  claim result.is_on(@network)
+  claim result.junctions == @junctions + rest.junctions[1..] and result.is_on(@network)
 
   Route.along(@network, @junctions + rest.junctions[1..]) else panic("both are on one network")
 }
