@@ -77,11 +77,37 @@ pub fn Ride.moved_to(self, position: Position) -> Ride? {
   claim if result is some(moved) { moved.ahead.is_on(@ahead.network) }
   claim if result is some(moved) { moved.confirmed == @confirmed }
 
+  // A rider who hasn't strayed just carries on.
+  claim if position.links_strayed == 0 {
+    result is some(moved) and moved.ahead.junctions == @ahead.junctions[position.links_followed..]
+  }
+
+  claim if result is some(moved) {
+    left_at = max(position.links_followed, @links_back)
+    may_rejoin(@ahead.junctions[left_at..], position.links_strayed, moved.on_route())
+  }
+
   left = @advanced(position.links_followed)
   if position.links_strayed == 0 {
     left
   } else {
     left.rejoined(position.junction, position.links_strayed)
+  }
+}
+
+// Someone who strayed from the start of `route` rejoins it there, or up to three junctions past
+// where they'd have been by now, and no loop of it is cut out.
+pub spec fn may_rejoin(route: [JunctionId], links_strayed: Int, rest: [JunctionId]) -> Bool {
+  links_cut = route.size - rest.size
+  rest.size > 0
+    and is_tail(rest, route)
+    and links_cut <= links_strayed + 3
+    and has_no_loop(route[..=links_cut])
+}
+
+spec fn has_no_loop(walk: [JunctionId]) -> Bool {
+  every later in 0..walk.size {
+    every earlier in 0..later { walk[earlier] != walk[later] }
   }
 }
 
@@ -91,6 +117,7 @@ fn Ride.rejoined(self, from: JunctionId, links_strayed: Size) -> Ride? {
   claim if result is some(moved) { moved.ahead.finish() == @ahead.finish() }
   claim if result is some(moved) { moved.ahead.is_on(@ahead.network) }
   claim if result is some(moved) { moved.confirmed == @confirmed }
+  claim if result is some(moved) { may_rejoin(@on_route(), links_strayed, moved.on_route()) }
 
   goals = @ahead.junctions[@links_back..=@rejoin_limit(links_strayed)]
   ways = explore.ways_to_near_goals(@ahead.network, [from], :open_paths, goals)
@@ -111,6 +138,7 @@ fn Ride.with_way_back(self, way: [JunctionId]) -> Ride {
   claim result.ahead.finish() == @ahead.finish()
   claim result.ahead.is_on(@ahead.network)
   claim result.confirmed == @confirmed
+  claim @on_route().find(way[way.size - 1]) is some(at) and result.on_route() == @on_route()[at..]
 
   way_back = Route.along(@ahead.network, way) else panic("only open paths were explored")
   rest = @ahead.after(@links_back)
@@ -126,6 +154,13 @@ fn Ride.with_way_back(self, way: [JunctionId]) -> Ride {
 // passes near its own finish, so with no limit a way back could cut out the whole trip. Hence it's
 // a little past where the rider would have been by now, or before the route revisits a junction.
 pub fn Ride.rejoin_limit(self, links_strayed: Size) -> Size {
+  claim @links_back <= result <= min(@links_back + links_strayed + 3, @ahead.links.size)
+  claim has_no_loop(@ahead.junctions[@links_back..=result])
+
+  // Only the finish or a loop makes it any less.
+  claim result == min(@links_back + links_strayed + 3, @ahead.links.size)
+    or @ahead.junctions[@links_back..=result].has(@ahead.junctions[result + 1])
+
   furthest = min(@links_back + links_strayed + lookahead, @ahead.links.size)
   var limit = @links_back, passed = Set.of([@ahead.junctions[@links_back]])
   while limit < furthest and passed.add(@ahead.junctions[limit + 1]) { limit += 1 }
