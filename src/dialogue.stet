@@ -39,6 +39,11 @@ spec fn confirmed_in(ride: Ride?) -> [JunctionId] {
   if ride is some(begun) { begun.confirmed } else { [] }
 }
 
+spec fn picked_fit(request: Request, question: Question?) -> Fit? {
+  (:pick(choice), some(:which_fit(_, options))) = (request, question) else return none
+  if 1 <= choice <= options.size { options[choice - 1] } else { none }
+}
+
 pub fn Dialogue.new(network: Frozen<Network>) -> Dialogue {
   claim identical(result.network, network) and result.question is none and result.ride is none
 
@@ -62,6 +67,29 @@ pub fn Dialogue.respond(edit self, request: Request) -> Text {
         and ride.links_back == 0
     } else {
       fails
+    }
+  }
+
+  // A fit is only proposed if the rider picked it, or the search found no other.
+  claim before propose(_, visits) {
+    picked_fit(request, old @question)?.visits == visits
+      or (last fit.find returned fits and fits is [only] and only.visits == visits)
+  }
+
+  // Only what was proposed goes on offer, and the reply then shows it.
+  claim if @question is some(:confirm(offered)) and not identical(@question, old @question) {
+    last propose returned proposed
+      and identical(offered, proposed)
+      and succeeds
+      and result == reply.confirm(offered)
+  }
+
+  // Any whole fit can be picked, and it goes on offer unless a closure blocks it.
+  claim if picked_fit(request, old @question) is some(picked) and picked.is_whole {
+    succeeds and propose called and every propose returned proposed {
+      @question is some(:confirm(offered))
+        and offered.visits == picked.visits
+        and identical(offered, proposed)
     }
   }
 
@@ -136,6 +164,14 @@ fn option_index(choice: Int, option_count: Size) -> Size {
 // ## Planning
 
 fn Dialogue.search(edit self, scribble: Scribble, begun: [JunctionId]) -> Text {
+  // A tie is always asked about, and none of its fits is left out.
+  claim if fit.find(@network, scribble, begun) returns fits and fits.size >= 2 {
+    succeeds
+      and @question is some(:which_fit(_, asked))
+      and asked == fits
+      and result == reply.which_fit(@network, fits)
+  }
+
   options = fit.find(@network, scribble, begun)
   if options.is_empty() { fail Refusal.no_fit }
   if options is [only] { return @offer(only) }
