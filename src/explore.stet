@@ -51,7 +51,9 @@ pub spec fn leads(way: [JunctionId], starts: [JunctionId], goals: [JunctionId]) 
 }
 
 pub fn shortest_route(network: Frozen<Network>, from: JunctionId, to: JunctionId) -> Route? {
-  claim if result is some(route) { route.is_on(network) }
+  claim if result is some(route) {
+    route.is_on(network) and route.start() == from and route.finish() == to
+  }
 
   var explorer = Explorer(network, [from], :open_paths)
   while explorer.next() is some((id, _)) {

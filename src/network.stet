@@ -29,8 +29,18 @@ pub type Network {
     every path in meeting { @paths.has(path) }
   }
 
+  // Nor does it leave one out, at either end.
+  claim every path in @paths {
+    is_indexed(@paths_by_junction, path, path.a) and is_indexed(@paths_by_junction, path, path.b)
+  }
+
+spec fn is_indexed(by_junction: [List<CyclePath>], path: CyclePath, end: JunctionId) -> Bool {
+  Int(end) < by_junction.size and by_junction[Int(end)].has(path)
+}
+
 pub fn Network.new(take junctions: List<Junction>, take paths: List<CyclePath>) -> Network {
   require paths.all(path => Int(path.a) < junctions.size and Int(path.b) < junctions.size)
+  claim result.junctions == junctions and result.paths == paths
 
   var paths_by_junction = List.filled(junctions.size, List<CyclePath>())
   for path in paths {
@@ -63,6 +73,9 @@ pub spec fn Network.has_open_path(self, from: JunctionId, to: JunctionId, metres
 // The length of the shortest open path that directly joins two junctions.
 pub fn Network.open_link(self, from: JunctionId, to: JunctionId) -> Metres? {
   claim if result is some(metres) { @has_open_path(from, to, metres) }
+  claim every other: Metres {
+    if @has_open_path(from, to, other) { result is some(metres) and metres <= other }
+  }
 
   open_paths = @paths_at(from).filter(path => path.is_open and path.joins(from, to))
   open_paths.min_by(path => path.metres)?.metres
