@@ -27,10 +27,27 @@ pub data Fit { visits: List<Visit>, is_whole: Bool }
 
 pub fn Fit.junctions(self) -> List<JunctionId> { @visits.map(visit => visit.junction) }
 
+// What the rider must have typed, going by the repairs that these visits own up to.
+pub spec fn typed_for(network: Network, visits: [Visit]) -> [Number] {
+  last = visits.last() else return []
+  earlier = typed_for(network, visits[..visits.size - 1])
+  match last.origin {
+    :typed if network.junctions.get(Int(last.junction)) is some(junction) =>
+      earlier + [junction.number]
+    :mistyped_as(typed) => earlier + [typed]
+    :typed | :skipped => earlier
+  }
+}
+
 // Returns the best fits that begin with `begun`, which is empty or comes from an earlier call.
 // That's nothing, one whole fit, or a fit for each branch at the first point where they differ.
 // There can be exponentially many best fits, and this way each can be reached without listing all.
 pub fn find(network: Network, scribble: Scribble, begun: [JunctionId]) -> List<Fit> {
+  // A whole fit owns up to every change.
+  claim every fit in result {
+    if fit.is_whole { typed_for(network, fit.visits) == scribble.numbers }
+  }
+
   search = Search(network, scribble)
   var walk = Walk {}
   for junction in begun {
@@ -130,8 +147,18 @@ fn Search.new(network: Network, scribble: Scribble) -> Search {
   Search { network, scribble, to_finish, best_cost }
 }
 
+spec fn Search.accounts_for(self, walk: Walk) -> Bool {
+  every reading in walk.readings {
+    reading.used <= @scribble.numbers.size
+      and typed_for(@network, reading.visits) == @scribble.numbers[..reading.used]
+  }
+}
+
 // Returns none unless a best fit goes on to `id`, which has to be a neighbor of the walk's end.
 fn Search.extend(self, walk: Walk, id: JunctionId) -> Walk? {
+  proved require @accounts_for(walk)
+  claim if result is some(longer) { @accounts_for(longer) }
+
   var readings = List<Reading>()
   for reading in walk.readings {
     as_next_number = origin_of(@network.junctions[id], @scribble.numbers[reading.used])
@@ -149,6 +176,9 @@ fn Search.extend(self, walk: Walk, id: JunctionId) -> Walk? {
 }
 
 fn Search.branches(self, walk: Walk) -> List<Walk> {
+  proved require @accounts_for(walk)
+  claim every branch in result { @accounts_for(branch) }
+
   if walk.end is some(end) {
     return @network.neighbors(end).filter_map(id => @extend(walk, id))
   }
@@ -162,6 +192,9 @@ fn Search.branches(self, walk: Walk) -> List<Walk> {
 }
 
 fn Search.follow_until_fork(self, take walk: Walk) -> Walk {
+  proved require @accounts_for(walk)
+  claim @accounts_for(result)
+
   while not @is_whole(walk) {
     [only] = @branches(walk) else break
     walk = only

@@ -37,16 +37,28 @@ pub fn places(network: Network, ids: [JunctionId]) -> Text {
 pub fn which_fit(network: Network, options: [Fit]) -> Text {
   require options.size >= 2
 
+  // Every option is listed, under the number that picks it.
+  claim every index, option in options { result.contains(heading(network, index, option)) }
+
   var fork = 0, text = ""
   while options[0].visits[fork].junction == options[1].visits[fork].junction { fork += 1 }
 
   preposition = if fork == 0 { "from" } else { "via" }
   for index, option in options {
+    invariant every earlier in 0..index {
+      text.contains(heading(network, earlier, options[earlier]))
+    }
+
     parting = place(network, option.visits[fork].junction)
-    text.add("pick {index + 1}: {outline(network, option)}, {preposition} {parting}\n")
+    text.add(heading(network, index, option))
+    text.add(", {preposition} {parting}\n")
   }
 
   text + "CHOOSE These fit equally well. Which do you mean?\n"
+}
+
+fn heading(network: Network, index: Size, option: Fit) -> Text {
+  "pick {index + 1}: {outline(network, option)}"
 }
 
 // A repaired number is in brackets, and dots mean that there's more to choose.
@@ -60,14 +72,22 @@ fn outline(network: Network, option: Fit) -> Text {
 }
 
 pub fn confirm(proposed: Proposal) -> Text {
+  // Every repair, closure and detour is listed.
+  claim every visit in proposed.visits {
+    result.contains(repair_line(proposed.route.network, visit))
+  }
+
+  claim every detour in proposed.detours { result.contains(detour_lines(detour)) }
+
   Proposal { visits, detours, route } = proposed
   var text = "route {numbers(route.network, route.junctions)}\n"
   text.add("from {place(route.network, route.start())}\n")
   text.add("to {place(route.network, route.finish())}\n")
   for visit in visits { text.add(repair_line(route.network, visit)) }
-  for detour in detours {
-    text.add(closed_line(route.network, detour.start(), detour.finish()))
-    text.add("detour {numbers(route.network, detour.junctions)}\n")
+  for index, detour in detours {
+    invariant every earlier in detours[..index] { text.contains(detour_lines(earlier)) }
+
+    text.add(detour_lines(detour))
   }
 
   text + distance_line(route) + "CONFIRM Ride this route? Type yes or no.\n"
@@ -79,6 +99,11 @@ fn repair_line(network: Network, visit: Visit) -> Text {
     :skipped => "repair you skipped {place(network, visit.junction)}\n"
     :mistyped_as(typed) => "repair you typed {typed} for {place(network, visit.junction)}\n"
   }
+}
+
+fn detour_lines(detour: Route) -> Text {
+  closed_line(detour.network, detour.start(), detour.finish())
+    + "detour {numbers(detour.network, detour.junctions)}\n"
 }
 
 fn distance_line(route: Route) -> Text {
