@@ -47,3 +47,31 @@ test "a way back never takes a closed path" {
   expect ride.stray_to("Cothen")?.numbers() == [21, 64, 90]
   expect ride.stray_to("Rijswijk") is none
 }
+
+// The route is 0 to 9, in links of 100 m. A rider strays from its start to a junction that has
+// these paths to it, each as a number and a length. Returns the number where they rejoin.
+fn rejoins_at(paths: [(Int, Int)], links_strayed: Size = 1) -> Number {
+  var text = "area A\n"
+  for i in 0..=10 { text.add("junction {i} {i} J\n") }
+  for i in 0..9 { text.add("path {i} {i + 1} 100\n") }
+  for (number, metres) in paths { text.add("path 10 {number} {metres}\n") }
+
+  line =
+    Route.along(sample.parse(text), List.filled_by(10, i => JunctionId(i))) else panic("it's open")
+  position = Position { junction: JunctionId(10), links_followed: 0, links_strayed }
+  moved = Ride(line).moved_to(position) else panic("there's a way back")
+  moved.numbers()[moved.links_back]
+}
+
+test "a way back rejoins up to three junctions past where the rider would have been" {
+  strayed = each(1, 2, 3)
+  expect rejoins_at([(strayed + 3, 50)], strayed) == strayed + 3
+  expect rejoins_at([(strayed + 4, 50)], strayed) == strayed + 3
+}
+
+test "a way back may be exactly twice as long as the nearest, but has to leave less to ride" {
+  expect rejoins_at([(0, 50), (2, 100)]) == 2
+  expect rejoins_at([(0, 50), (2, 101)]) == 0
+  expect rejoins_at([(0, 150), (1, 249)]) == 1
+  expect rejoins_at([(0, 150), (1, 250)]) == 0
+}

@@ -26,4 +26,22 @@ pub fn draw(edit rng: random.Rng) -> Frozen<Network> {
   Frozen.of(Network(junctions, paths))
 }
 
+// A ring of 12 junctions with a few paths across it, which has room for a long ride. Each path's
+// length has a bit of its own, so no two ways are equally long.
+pub fn draw_untied(edit rng: random.Rng) -> Frozen<Network> {
+  (count, numbers) = (12, 5 + rng.below(15))
+  junctions = List.filled_by(count, i => {
+    Junction { number: rng.below(numbers), name: "J{i}", area: if i < 6 { "west" } else { "east" } }
+  })
+
+  paths = List.filled_by(count + rng.below(6), i => {
+    a = if i < count and rng.below(8) > 0 { i } else { rng.below(count) }
+    b = (a + (if i < count { 1 } else { 1 + rng.below(count - 1) })) % count
+    metres: Metres = ((1 + rng.below(6)) << 17) + (1 << i)
+    CyclePath { a: JunctionId(a), b: JunctionId(b), metres, is_open: rng.below(8) > 0 }
+  })
+
+  Frozen.of(Network(junctions, paths))
+}
+
 pub fn draw_number(edit rng: random.Rng) -> network.Number { rng.below(5) }

@@ -1,0 +1,45 @@
+import random
+import ./network { Network }
+import ./riding_model { Trip }
+import ./route { Route }
+import ./small_world
+
+// A ride of up to 12 links, which mostly heads for somewhere new.
+fn draw_ride(edit rng: random.Rng, world: Frozen<Network>) -> Ride {
+  var walk: List<JunctionId> = [JunctionId(rng.below(world.junctions.size))]
+  for _ in 0..rng.below(13) {
+    here = walk[walk.size - 1]
+    open = world.paths_at(here).filter(path => path.is_open).map(path => path.other_end(here))
+    unseen = open.filter(id => not walk.has(id) or rng.below(6) == 0)
+    walk.push(rng.choice(if unseen.is_empty() { open } else { unseen }) else break)
+  }
+
+  Ride(Route.along(world, walk) else panic("it follows open paths"))
+}
+
+fn Ride.trip(self) -> Trip { Trip { ahead: @ahead.junctions, links_back: @links_back } }
+
+test "signs place a rider, and ways lead back, just as in the model" {
+  var rng = random.new(5), option_counts = Set<Int>(), way_back_sizes = Set<Int?>()
+  for _ in 0..600 {
+    world = small_world.draw_untied(edit rng)
+    var rider = draw_ride(edit rng, world)
+    for _ in 0..4 {
+      sign = world.junctions[rng.below(world.junctions.size)].number
+      (found, expected) = (locate(rider, sign), rider.trip().positions(world, sign))
+      expect Set.of(found) == Set.of(expected) and found.size == expected.size
+      option_counts.add(found.size)
+
+      moves = found.map(position => rider.moved_to(position))
+      for i, moved in moves {
+        expect moved?.trip() == rider.trip().moved_to(world, found[i])
+        way_back_sizes.add(moved?.links_back)
+      }
+
+      if rng.choice(moves) is some(some(moved)) { rider = moved }
+    }
+  }
+
+  expect option_counts.has_all(Set.of([0, 1, 2, 3, 4, 5]))
+  expect way_back_sizes.has(none) and [0, 1, 2, 3, 4, 5].all(size => way_back_sizes.has(size))
+}
