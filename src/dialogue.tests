@@ -1,4 +1,5 @@
 import random
+import ./dialogue_model { Model }
 import ./sample
 import ./small_world
 
@@ -337,6 +338,38 @@ test "whatever a rider types, they're told open routes and exact distances" {
   }
 
   for word in ["detour", "blocked", "rejoin", "Where", "no_way_back", "ARRIVED"] {
+    expect heard.has(word)
+  }
+}
+
+test "whatever a rider types, the reply is the model's, word for word" {
+  var rng = random.new(6), heard = Set<Text>()
+  for _ in 0..400 {
+    world = small_world.draw_untied(edit rng)
+    var rider = Dialogue(world), model = Model(world), said = ""
+    for _ in 0..50 {
+      line = draw_line(edit rng, said)
+      said = rider.say(line)
+      heard.extend(said.words().map(word => "{word}"))
+
+      listed: [Position] = if rider.question is some(:which_position(options)) {
+        options
+      } else {
+        []
+      }
+
+      expected = model.respond(request.parse(line), listed) catch reason {
+        "ERR {reason.name} {reason.message}\n"
+      }
+
+      expect "{said}\n" == expected
+    }
+  }
+
+  for word in [
+    "5:", "...,", "skipped", "typed", "detour", "blocked", "rejoin", "Where", "no_way_back",
+    "answer_first", "nothing_to_undo", "ARRIVED",
+  ] {
     expect heard.has(word)
   }
 }

@@ -1,0 +1,167 @@
+// A model of the conversation and of its exact words, from README.md and NOTES.md. It takes the
+// fits from the real search, which has a model of its own in fit.tests.
+import ./fit { Fit, Scribble }
+import ./network { JunctionId, Network }
+import ./refusal { Refusal }
+import ./request { Request }
+import ./ride { Position }
+import ./riding_model { Trip, links_of, near_ways }
+
+type Asked =
+  | nothing
+  | fits(Scribble, List<Fit>)
+  | offer(List<JunctionId>)
+  | positions(List<Position>)
+
+pub type Model {
+  world: Frozen<Network>,
+  asked: Asked = :nothing,
+  trip: Trip? = none,
+  before_sign: Trip? = none,
+}
+
+pub fn Model.new(world: Frozen<Network>) -> Model { Model { world } }
+
+// No rule says in what order positions are listed, so they're put in the order of `listed`.
+pub fn Model.respond(edit self, request: Request, listed: [Position]) -> Text {
+  match (request, copy @asked) {
+    (:plan(scribble), _) => @search(scribble, [])
+    (:pick(n), :fits(scribble, options)) => {
+      picked = options.get(n - 1) else fail Refusal.no_such_option
+      if picked.is_whole { @offer(picked) } else { @search(scribble, picked.junctions()) }
+    }
+    (:pick(n), :positions(options)) => @move_to(options.get(n - 1) else fail Refusal.no_such_option)
+    (:yes, :offer(walk)) => @ride(Trip { ahead: walk, links_back: 0 })
+    (:pick(_) | :yes, _) | (:no, :nothing) => fail Refusal.not_asked
+    (:no, _) => {
+      @asked = :nothing
+      "OK\n"
+    }
+    (:sign(number), :nothing) => {
+      options = @current().positions(@world, number)
+      @ask_where(options.sorted_by(option => listed.find(option) else listed.size))
+    }
+    (:undo, :nothing) => @ride(@before_sign else fail Refusal.nothing_to_undo)
+    (:sign(_) | :undo, _) => fail Refusal.answer_first
+    (:next, _) => @progress(@current())
+    (:places(_) | :help | :quit, _) => panic("these have no state to model")
+  }
+}
+
+// ## Planning
+
+fn Model.search(edit self, scribble: Scribble, begun: [JunctionId]) -> Text {
+  options = fit.find(@world, scribble, begun)
+  if options.size < 2 { return @offer(options.first() else fail Refusal.no_fit) }
+  @asked = :fits(scribble, options)
+
+  var fork = 0, text = ""
+  while options.all(option => option.junctions()[fork] == options[0].junctions()[fork]) {
+    fork += 1
+  }
+
+  for i, option in options {
+    text.add("pick {i + 1}:")
+    for visit in option.visits {
+      sign = @signs([visit.junction])
+      text.add(if visit.origin is :typed { " {sign}" } else { " [{sign}]" })
+    }
+
+    if not option.is_whole { text.add(" ...") }
+    text.add(", {if fork == 0 { "from" } else { "via" }} {@name(option.junctions()[fork])}\n")
+  }
+
+  text + "CHOOSE These fit equally well. Which do you mean?\n"
+}
+
+fn Model.offer(edit self, whole: Fit) -> Text {
+  var walk = List<JunctionId>(), repairs = "", detours = ""
+  for visit in whole.visits {
+    to = visit.junction
+    if visit.origin is :skipped { repairs.add("repair you skipped {@name(to)}\n") }
+    if visit.origin is :mistyped_as(typed) {
+      repairs.add("repair you typed {typed} for {@name(to)}\n")
+    }
+
+    if walk.last() is some(from) and not @is_open(from, to) {
+      closure = "closed {@name(from)} to {@name(to)}\n"
+      [way] = near_ways(@world, [from], true, id => id == to)
+        else return "{closure}ERR blocked {Refusal.blocked.message}\n"
+      detours.add("{closure}detour {@signs(way.walk)}\n")
+      walk.extend(way.walk[1..])
+    } else {
+      walk.push(to)
+    }
+  }
+
+  @asked = :offer(walk)
+  links = links_of(@world, walk)
+  "route {@signs(walk)}\nfrom {@name(walk[0])}\nto {@name(walk[walk.size - 1])}\n{repairs}{detours}"
+    + "distance {links.sum()} m = {links.map(link => "{link}").join(" + ")}\n"
+    + "CONFIRM Ride this route? Type yes or no.\n"
+}
+
+fn Model.is_open(self, from: JunctionId, to: JunctionId) -> Bool {
+  @world.paths.any(path => path.is_open and Set.of([path.a, path.b]) == Set.of([from, to]))
+}
+
+// ## Riding
+
+fn Model.current(self) -> Trip { @trip else fail Refusal.not_riding }
+
+fn Model.ask_where(edit self, options: [Position]) -> Text {
+  if options.size < 2 {
+    return @move_to(options.first() else fail Refusal.no_such_sign)
+  }
+
+  @asked = :positions(options)
+
+  ahead = @current().ahead
+  var text = ""
+  for i, option in options {
+    rest = ahead[option.links_followed..]
+    how: Text = if option.links_strayed == 0 {
+      "on your route"
+    } else {
+      "having left your route at {@signs(rest[..1])}"
+    }
+
+    text.add("pick {i + 1}: {@name(option.junction)}, {how} with {@metres(rest)} m to go\n")
+  }
+
+  text + "CHOOSE Where are you?\n"
+}
+
+fn Model.move_to(edit self, position: Position) -> Text {
+  trip = @current()
+  @ride(trip.moved_to(@world, position) else fail Refusal.no_way_back, before_sign: trip)
+}
+
+fn Model.ride(edit self, trip: Trip, before_sign: Trip? = none) -> Text {
+  self = Model { world: @world, trip, before_sign }
+  @progress(trip)
+}
+
+fn Model.progress(self, trip: Trip) -> Text {
+  Trip { ahead, links_back } = trip
+  var text = "at {@name(ahead[0])}\n"
+  if links_back > 0 {
+    text.add("back {@signs(ahead[..=links_back])}, ")
+    text.add("to rejoin your route at {@name(ahead[links_back])}\n")
+  }
+
+  if ahead.size == 1 { return text + "ARRIVED\n" }
+  text + "NEXT {@signs(ahead[1..min(4, ahead.size)])} ({@metres(ahead)} m to the finish)\n"
+}
+
+// ## Words and numbers
+
+fn Model.metres(self, walk: [JunctionId]) -> Int { links_of(@world, walk).sum() }
+
+fn Model.signs(self, walk: [JunctionId]) -> Text {
+  walk.map(id => "{@world.junctions[id].number}").join(" ")
+}
+
+fn Model.name(self, id: JunctionId) -> Text {
+  "{@signs([id])} {@world.junctions[id].name} ({@world.junctions[id].area})"
+}
