@@ -4,7 +4,12 @@ import ./sample
 import ./small_world
 
 fn Dialogue.say(edit self, line: Str) -> Text {
-  (@respond(request.parse(line)) catch reason { reply.refused(reason) }).trim_suffix("\n")
+  said = @respond(request.parse(line)) catch reason { reply.refused(reason) }
+
+  // A client reads up to the first line that begins in capitals.
+  lines = said.lines()
+  expect said.ends_with("\n") and lines.find_where(each => each[0] is 'A'..='Z') == lines.size - 1
+  said.trim_suffix("\n")
 }
 
 fn after(lines: [Str]) -> Dialogue {
@@ -54,6 +59,7 @@ test "a string that fits two places can't be confirmed until one is picked" {
     CHOOSE These fit equally well. Which do you mean?
     """
   expect rider.say("yes").starts_with("ERR not_asked ")
+  expect rider.say("pick -1").starts_with("ERR no_such_option ")
   expect rider.say("pick 0").starts_with("ERR no_such_option ")
   expect rider.say("pick 3").starts_with("ERR no_such_option ")
   expect rider.say("pick 2").contains("to 56 Amerongen (Heuvelrug)\ndistance 9000 m")
@@ -99,6 +105,11 @@ test "naming the area saves the question" {
   var rider = after([])
   expect rider.say("12 34 56 in kromme rijn").starts_with("route 12 34 56\nfrom 12 Utrecht ")
   expect rider.say("12 34 56 in Texel").starts_with("ERR no_area ")
+}
+
+test "an area's name may have an accent, in either case" {
+  var rider = Dialogue(sample.parse("area Fryslân\njunction a 1 A\njunction b 2 B\npath a b 900"))
+  expect rider.say("1 2 in {each("fryslân", "FRYSLÂN")}").starts_with("route 1 2\n")
 }
 
 test "nothing is offered for a string that doesn't fit, or that a closure blocks" {

@@ -66,6 +66,50 @@ test "ties are given one fork at a time" {
     == ["Lunetten: 33 12 +35 56 78 56 +34 12", "Lunetten: 33 12 +35 56 78 56 +35 12"]
 }
 
+// ## The longest strings, which are beyond the model
+
+// A network file's lines for a row of junctions.
+fn row(area: Str, numbers: [Int]) -> Text {
+  var text = "area {area}\n"
+  for i, number in numbers {
+    text.add("junction {area}{i} {number} J\n")
+    if i > 0 { text.add("path {area}{i - 1} {area}{i} 100\n") }
+  }
+
+  text
+}
+
+// The real signs, for a rider who typed 0, 1, 2 and so on, and made these slips.
+fn signs_for(size: Size, skips: Size, mistypes: Size) -> List<Int> {
+  typed = List.filled_by(size, i => if i % 2 == 1 and i / 2 < mistypes { 900 } else { i })
+  typed[..100] + List.filled(skips, 901) + typed[100..]
+}
+
+fn areas_that_fit(size: Size, text: Str) -> List<Text> {
+  world = sample.parse(text)
+  found = find(world, Scribble { numbers: List.filled_by(size, i => Number(i)) }, [])
+  found.map(fit => copy world.junctions[fit.visits[0].junction].area)
+}
+
+test "a long string gets all of its repairs, and no more" {
+  (size, allowed) = each((197, 65), (198, 66), (200, 66))
+  (skips, mistypes, count) = each(
+    (0, allowed, 1),
+    (0, allowed + 1, 0),
+    (allowed + 1, 0, 1),
+    (allowed + 2, 0, 0),
+    (allowed - 1, 1, 1),
+    (allowed, 1, 0),
+  )
+  expect areas_that_fit(size, row("A", signs_for(size, skips, mistypes))).size == count
+}
+
+test "however many there are, fewer repairs win, and then fewer mistyped numbers" {
+  mistyped = row("Mistyped", signs_for(200, skips: 0, mistypes: 66))
+  (skips, mistypes, winner) = each((67, 0, "Mistyped"), (66, 0, "Other"), (1, 65, "Other"))
+  expect areas_that_fit(200, mistyped + row("Other", signs_for(200, skips, mistypes))) == [winner]
+}
+
 // ## A slow model, which tries every walk and every way to read it
 
 data Candidate { walk: List<JunctionId>, skips: Int, mistypes: Int }

@@ -139,6 +139,12 @@ test "the server doesn't start on a bad network" {
   })
 }
 
+test "the server doesn't start on a port that's taken" {
+  with_server(() => {
+    expect run_command("--listen 127.0.0.1:8090 --network network.txt").exit_code == 1
+  })
+}
+
 test "a shutdown tells an idle rider, and doesn't wait for them" {
   with_server(() => {
     connect("ann")

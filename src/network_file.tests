@@ -7,6 +7,12 @@ test "a file may have a byte-order mark, comments, blank lines and CR LF" {
   expect parsed.paths.map(path => (Int(path.metres), path.is_open)) == [(5, true), (7, false)]
 }
 
+test "numbers and lengths may be at either end of their ranges" {
+  parsed = parse("area A\njunction a 0 A\njunction b 999 B\npath a b 1\npath a b 1000000")
+  expect parsed.junctions.map(junction => Int(junction.number)) == [0, 999]
+  expect parsed.paths.map(path => Int(path.metres)) == [1, 1_000_000]
+}
+
 test "a bad line is refused, with its number and the reason" {
   for (line, problem) in [
     ("road a b 5", Problem.unknown_line),
