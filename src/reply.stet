@@ -78,6 +78,7 @@ pub fn confirm(proposed: Proposal) -> Text {
   }
 
   claim every detour in proposed.detours { result.contains(detour_lines(detour)) }
+  claim result.contains(distance_line(proposed.route))
 
   Proposal { visits, detours, route } = proposed
   var text = "route {numbers(route.network, route.junctions)}\n"
@@ -107,6 +108,8 @@ fn detour_lines(detour: Route) -> Text {
 }
 
 fn distance_line(route: Route) -> Text {
+  claim "distance {route.links.sum()} m = ".bytes.is_prefix_of(result.bytes)
+
   "distance {route.metres()} m = {route.links.map(link => "{link}").join(" + ")}\n"
 }
 
@@ -121,6 +124,9 @@ fn closed_line(network: Network, from: JunctionId, to: JunctionId) -> Text {
 // ## Riding
 
 pub fn progress(ride: Ride) -> Text {
+  claim ride.ahead.links.is_empty()
+    or result.ends_with(" ({ride.ahead.links.sum()} m to the finish)\n")
+
   ahead = ride.ahead
   var text = "at {place(ahead.network, ahead.start())}\n"
   if ride.has_arrived() { return text + "ARRIVED\n" }
