@@ -58,15 +58,25 @@ A request is one line of UTF-8, of up to 2,048 bytes. A reply ends with the one 
 
 A junction has a unique id, a number from 0 to 999 and a name, and is in the area above it. A path joins two earlier junctions, both ways, and is from 1 to 1,000,000 whole metres long. A bad line stops the server from starting.
 
-With 10,000 junctions, a usual string takes under a millisecond to fit, and the longest about 20 ms.
+With 10,000 junctions, a usual string takes a millisecond or two to fit, and the longest about 20 to 50 ms.
 
 ## What's proved
-- In every route, ways back included, each junction is joined to the next by an open path of the loaded network, and that link has that path's length. The searches aren't proved: their answers are checked on every call, and the proof is that no route can skip the check.
-- A route's distance is exactly the sum of its links.
-- Only `yes` starts a ride or changes where it ends. It's accepted exactly when a route is on offer, and the ride is then that route.
+The proofs cover each request that gets an answer. They don't rule out a panic, which ends that rider's connection.
+
+- **Open paths.** In every route that's offered or ridden, detours and ways back included, each junction is joined to the next by an open path of the loaded network, and that link has that path's length. This rests on a check at run time. Reading the file into that network is only tested.
+- **Distance.** The total that's printed for an offer, or for a ride in `NEXT`, is exactly the sum of that route's links. That `NEXT` is about the rider's current ride is only tested.
+- **Ties.** When the search finds several fits, the rider is asked, and each is listed. A fit is offered only if the rider picked it or the search found no other, and picking a whole fit offers it unless it's found to be blocked. That the search finds every tie, and where an option with `...` leads, are only tested.
+- **Changes.** Undoing a whole fit's repairs gives back the numbers that were searched for. The route on offer is that fit, with a detour for exactly those steps that have no open path. The offer lists every repair and detour, in words that are only tested.
+- **Confirming.** Only `yes` starts a ride, or changes the route that it follows or where it ends. It's accepted exactly when a route is on offer, and the ride is then that route. Signs and `undo` are refused while a question is open.
+- **Ways back.** After a sign, the ride goes on from a junction that shows that number, and from the one that the rider picked if they were asked. Once it has rejoined the confirmed route, it follows that to the end. It rejoins where the rider is taken to have left, or up to three junctions past where they'd have been, and cuts out no loop. This rests on a check at run time too. Working out where they left and how far they strayed, and finding a way back whenever there is one, are only tested.
+
+## What's checked at run time
+The searches for shortest ways aren't proved. On every call, each way is checked to begin and end where it should, and each route to follow open paths. The proof is that no answer can skip those checks.
 
 ## What's only tested
-- That a string gets the fewest repairs, that each is reported, and that every equally good fit can be picked. These are compared with a model that tries every walk in small networks.
-- That ties lead to a question, that a detour is the shortest, where a sign places a rider, and which way back they get.
-- That replies print the route's own numbers and distance.
-- Reading the file and the commands, timeouts, shutdown, and many riders at once.
+Three slow models are compared with the code, in small generated networks:
+- One tries every walk, to check that a string gets the fewest repairs, and that every equally good fit can be reached. The longest strings have examples instead.
+- One tries every way, to check where a sign places a rider, and which way back they get. No two ways in its networks are equally long, since no rule chooses between those.
+- One holds whole conversations, to check the replies word for word, that a detour is the shortest, when a route is blocked, and what `no` and `undo` do.
+
+Examples test reading the file and the commands, the line limit and each timeout, shutdown, and many riders at once.
