@@ -67,7 +67,7 @@ The proofs cover each request that gets an answer. They don't rule out a panic, 
 - **Distance.** The total that's printed for an offer, or for a ride in `NEXT`, is exactly the sum of that route's links. That `NEXT` is about the rider's current ride is only tested.
 - **Ties.** When the search finds several fits, the rider is asked, and each is listed. A fit is offered only if the rider picked it or the search found no other, and picking a whole fit offers it unless it's found to be blocked. That the search finds every tie, and where an option with `...` leads, are only tested.
 - **Changes.** Undoing a whole fit's repairs gives back the numbers that were searched for. The route on offer is that fit, with a detour for exactly those steps that have no open path. The offer lists every repair and detour, in words that are only tested.
-- **Confirming.** Only `yes` starts a ride, or changes the route that it follows or where it ends. It's accepted exactly when a route is on offer, and the ride is then that route. Signs and `undo` are refused while a question is open.
+- **Confirming.** Only `yes` starts a ride, or changes its confirmed route or where it ends. It's accepted exactly when a route is on offer, and the ride is then that route. Signs and `undo` are refused while a question is open.
 - **Ways back.** After a sign, the ride goes on from a junction that shows that number, and from the one that the rider picked if they were asked. Once it has rejoined the confirmed route, it follows that to the end. It rejoins where the rider is taken to have left, or up to three junctions past where they'd have been, and cuts out no loop. This rests on a check at run time too. Working out where they left and how far they strayed, and finding a way back whenever there is one, are only tested.
 
 ## What's checked at run time
