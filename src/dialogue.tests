@@ -224,6 +224,27 @@ test "the last sign of a round trip may mean that the rider set off the wrong wa
     """
 }
 
+test "a rider on a route there and back can say that they're still on the way out" {
+  var rider = after(["12 34 56 78 90 64 90 78 56 34 12", "yes"])
+  expect rider.say("90") == """
+    pick 1: 90 Werkhoven (Kromme Rijn), on your route with 18750 m to go
+    pick 2: 90 Werkhoven (Kromme Rijn), on your route with 11950 m to go
+    CHOOSE Where are you?
+    """
+  expect rider.say("pick 1").ends_with("NEXT 64 90 78 (18750 m to the finish)")
+}
+
+test "so can one who took a wrong turn on the way out" {
+  var rider = after(["12 34 56 78 90 78 56 34 12", "yes"])
+  expect rider.say("79") == """
+    pick 1: 79 Driebergen (Heuvelrug), having left your route at 12 with 23900 m to go
+    pick 2: 79 Driebergen (Heuvelrug), having left your route at 78 with 15250 m to go
+    pick 3: 79 Driebergen (Heuvelrug), having left your route at 78 with 8650 m to go
+    CHOOSE Where are you?
+    """
+  expect rider.say("pick 2").ends_with("NEXT 78 90 78 (18750 m to the finish)")
+}
+
 test "a sign that can't be placed, or has no way back, leaves the ride as it was" {
   var rider = after(["64 21 45", "yes"])
   before = rider.say("next")
