@@ -1,6 +1,6 @@
 // One rider's conversation. Nothing here waits or reaches another rider.
 import ./fit { Fit, Scribble }
-import ./locate { locate }
+import ./locate { is_shown_further_on, locate }
 import ./network { JunctionId, Network, Number }
 import ./proposal { Proposal, propose }
 import ./refusal { Refusal }
@@ -108,6 +108,20 @@ pub fn Dialogue.respond(edit self, request: Request) -> Text {
       and old @question is some(:which_position(options))
       and succeeds {
     @ride is some(ride) and ride.ahead.start() == options[choice - 1].junction
+  }
+
+  // A rider who kept to the ride, however far, is put where they are or can pick that.
+  claim if request is :sign(number) and old @question is none and old @ride is some(ride) {
+    every links, junction in ride.ahead.junctions {
+      if is_shown_further_on(ride, number, links) {
+        succeeds
+          and if @question is some(:which_position(options)) {
+            options.has(Position { junction, links_followed: links, links_strayed: 0 })
+          } else {
+            @ride is some(moved) and moved.ahead.junctions == ride.ahead.junctions[links..]
+          }
+      }
+    }
   }
 
   // Signs and undo wait until a question has been answered.

@@ -7,6 +7,11 @@ import ./ride { Position, Ride }
 // sign. They may have gone wrong where they were last seen, or ridden on without reporting first.
 pub fn locate(ride: Ride, sign: Number) -> List<Position> {
   claim every position in result { explains(ride, sign, position) }
+  claim every links, junction in ride.ahead.junctions {
+    if is_shown_further_on(ride, sign, links) {
+      result.has(Position { junction, links_followed: links, links_strayed: 0 })
+    }
+  }
 
   if ride.links_to_expected(sign) is some(links_followed) {
     return [
@@ -23,6 +28,16 @@ pub fn locate(ride: Ride, sign: Number) -> List<Position> {
 
 pub spec fn explains(ride: Ride, sign: Number, position: Position) -> Bool {
   position.belongs_to(ride) and ride.ahead.network.shows(position.junction, sign)
+}
+
+// The sign is this many links ahead, and is neither the last one reported nor among the next three.
+pub spec fn is_shown_further_on(ride: Ride, sign: Number, links: Int) -> Bool {
+  ahead = ride.ahead
+  ahead.junctions.get(links) is some(junction)
+    and ahead.network.shows(junction, sign)
+    and every i in 0..min(4, ahead.junctions.size) {
+      not ahead.network.shows(ahead.junctions[i], sign)
+    }
 }
 
 // `stretch` is the first part of the route ahead.

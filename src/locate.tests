@@ -1,6 +1,6 @@
 import random
 import ./network { Network }
-import ./riding_model { Trip }
+import ./riding_model { Trip, near_ways }
 import ./route { Route }
 import ./small_world
 
@@ -42,4 +42,25 @@ test "signs place a rider, and ways lead back, just as in the model" {
 
   expect option_counts.has_all(Set.of([0, 1, 2, 3, 4, 5]))
   expect way_back_sizes.has(none) and [0, 1, 2, 3, 4, 5].all(size => way_back_sizes.has(size))
+}
+
+test "a rider who is asked where they left the route can give the true answer" {
+  var rng = random.new(7), questions = 0
+  for _ in 0..300 {
+    world = small_world.draw_untied(edit rng)
+    rider = draw_ride(edit rng, world)
+    for lost_at: JunctionId, junction in world.junctions {
+      options = locate(rider, junction.number).filter(option => option.junction == lost_at)
+      if options.size < 2 { continue }
+      questions += 1
+
+      // They left the route where it's nearest, on any of the times that it passes there.
+      way = near_ways(world, rider.ahead.junctions, false, id => id == lost_at)[0]
+      for links, id in rider.ahead.junctions {
+        if id == way.walk[0] { expect options.any(option => option.links_followed == links) }
+      }
+    }
+  }
+
+  expect questions > 100
 }
