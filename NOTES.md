@@ -19,7 +19,8 @@
 - A repair may turn back the way that it came, since rides there and back do.
 - A string is fitted as if every path were open. Each closed one is then replaced by the shortest open way between its ends, and if there's none, the route is refused and the closure named.
 - A sign that's one of the next three numbers, or the one last reported, is believed at once. If it's more than one of those, the very next junction wins, then the last reported, then the nearer.
-- Any other sign is looked for twice: from where the rider was last seen, and from the whole route ahead. Each search finds the nearest junction with that number, and any up to twice as far, over closed paths too. A junction that both find counts once, unless the second has the rider leave the route beyond where the first could rejoin it. If that leaves several positions, the rider is asked.
+- Any other sign is looked for twice: from where the rider was last seen, and from the whole route ahead. Each search finds the nearest junction with that number, and any up to twice as far, over closed paths too. If that gives several positions, the rider is asked.
+- A junction on the route counts once for each time that the route passes it, and as a wrong turn too only if a way back couldn't rejoin there. One off the route that both searches find counts once, unless the second has the rider leave the route beyond where the first could rejoin it. Then each point where they may have left is listed.
 - A way back rejoins where the rider left the route, or up to three junctions past where they'd have been by now, but never past a point where the route revisits a junction. It goes to the nearest of those, unless a way that's at most twice as long leaves less to ride, and doesn't touch the route ahead before it rejoins.
 - Signs and `undo` are refused while a question is open. A new string replaces the question, and a refused line leaves it open.
 - A connection that begins as a browser's does, with HTTP, TLS or STUN, is closed, so that a web page can't send commands.

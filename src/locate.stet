@@ -20,10 +20,21 @@ pub fn locate(ride: Ride, sign: Number) -> List<Position> {
   }
 
   near_last_seen = positions_near(ride, ride.ahead.junctions[..1], sign)
-  further_on = positions_near(ride, ride.ahead.junctions, sign)
-    .filter(position => { not near_last_seen.any(near => covers(ride, near, position)) })
+  on_route = positions_on_route(ride, sign)
+  if not on_route.is_empty() {
+    return near_last_seen.filter(near => { not on_route.any(on => covers(ride, near, on)) })
+      + on_route
+  }
 
-  near_last_seen + further_on
+  further_on =
+    positions_near(ride, ride.ahead.junctions, sign).filter(position => position.links_followed > 0)
+
+  // If the rider has to say how they got to a junction, every answer has to be there to pick.
+  in_doubt = further_on
+    .filter(position => { not near_last_seen.any(near => covers(ride, near, position)) })
+    .map(position => position.junction)
+
+  near_last_seen + further_on.filter(position => in_doubt.has(position.junction))
 }
 
 pub spec fn explains(ride: Ride, sign: Number, position: Position) -> Bool {
@@ -38,6 +49,17 @@ pub spec fn is_shown_further_on(ride: Ride, sign: Number, links: Int) -> Bool {
     and every i in 0..min(4, ahead.junctions.size) {
       not ahead.network.shows(ahead.junctions[i], sign)
     }
+}
+
+fn positions_on_route(ride: Ride, sign: Number) -> List<Position> {
+  var positions = List<Position>()
+  for links_followed, junction in ride.ahead.junctions {
+    if ride.ahead.network.number_of(junction) == sign {
+      positions.push(Position { junction, links_followed, links_strayed: 0 })
+    }
+  }
+
+  positions
 }
 
 // `stretch` is the first part of the route ahead.

@@ -89,10 +89,16 @@ pub fn Trip.positions(self, world: Network, sign: Number) -> List<Position> {
   }
 
   near = positions_from(world, @ahead[..1], sign)
-  near + positions_from(world, @ahead, sign).filter(far => {
-    near.all(other => {
-      other.junction != far.junction or @rejoining_points(other).all(at => at < far.links_followed)
-    })
+  far = positions_from(world, @ahead, sign)
+  Set.of(near + far).keys().filter(position => {
+    first = near.first_where(other => other.junction == position.junction) else return true
+    second = far.filter(other => other.junction == position.junction)
+    in_reach = second.count(other => @rejoining_points(first).any(at => at >= other.links_followed))
+    if @ahead.has(position.junction) {
+      position != first or in_reach == 0
+    } else {
+      position == first or in_reach < second.size
+    }
   })
 }
 
