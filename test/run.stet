@@ -38,6 +38,30 @@ fn expect_reply(rider: net.Conn, wanted: Str) {
   }
 }
 
+// The quickest of three tries, since the machine may be busy.
+fn time_to_answer(rider: net.Conn, line: Str) -> Duration {
+  var quickest: Duration = forever
+  for _ in 0..3 {
+    start = Clock.monotonic()
+    send(rider, line)
+    expect_reply(rider, "")
+    quickest = min(quickest, Clock.monotonic() - start)
+  }
+
+  quickest
+}
+
+// No line costs much more than the longest string does.
+fn check_costly_lines(rider: net.Conn, longest: Str) {
+  allowed = time_to_answer(rider, longest) * 2
+  line = "1 2 in " + "é".repeat(1000)
+  took = time_to_answer(rider, line)
+  if took > allowed {
+    Log.line("{line.first_bytes(20)} took {took}, where {allowed} is allowed")
+    panic("a line is too costly")
+  }
+}
+
 fn main() {
   var rng = random.new(1)
   numbers = List.filled_by(side * side, _ => 1 + rng.below(99))
@@ -71,6 +95,8 @@ fn main() {
     for rider in riders { send(rider, line) }
     for rider in riders { expect_reply(rider, wanted) }
   }
+
+  check_costly_lines(riders[0], spaced(scribble))
 
   // On Windows, :term is a kill.
   stopped = exec.stop(server, :term, 10s)
