@@ -51,14 +51,18 @@ fn time_to_answer(rider: net.Conn, line: Str) -> Duration {
   quickest
 }
 
-// No line costs much more than the longest string does.
+// Whatever fills a line, it can't cost much more than the longest string does.
 fn check_costly_lines(rider: net.Conn, longest: Str) {
   allowed = time_to_answer(rider, longest) * 2
-  line = "1 2 in " + "é".repeat(1000)
-  took = time_to_answer(rider, line)
-  if took > allowed {
-    Log.line("{line.first_bytes(20)} took {took}, where {allowed} is allowed")
-    panic("a line is too costly")
+  for start in ["1 2 ", "1 2 in ", "1 2 in Grid", "pick ", "at ", "where "] {
+    for filler in ["0", "x", " x", ",", "é", "\u{301}\u{316}", "\u{2003}"] {
+      line = start + filler.repeat(2000 / filler.size)
+      took = time_to_answer(rider, line)
+      if took > allowed {
+        Log.line("{line.first_bytes(20)} took {took}, where {allowed} is allowed")
+        panic("a line is too costly")
+      }
+    }
   }
 }
 
