@@ -9,12 +9,18 @@ pub const max_numbers = 200
 
 pub type Numbers = List<Number> where 2 <= it.size <= max_numbers
 
+// An area's name in the form that's compared. That's slow to work out for a long name, so it's done
+// once, and not for each junction.
+pub type AreaName { pub readonly key: Text }
+
+pub fn AreaName.new(typed: Str) -> AreaName { AreaName { key: unicode.name_key(typed) } }
+
 // What a rider typed, with the area that the route starts in if they gave one.
-pub data Scribble { numbers: Numbers, area: Text? = none }
+pub data Scribble { numbers: Numbers, area: AreaName? = none }
 
 pub fn Scribble.may_start_at(self, junction: Junction) -> Bool {
   area = @area else return true
-  unicode.name_key(junction.area) == unicode.name_key(area)
+  unicode.name_key(junction.area) == area.key
 }
 
 // How a junction relates to the typed numbers.

@@ -21,7 +21,10 @@ fn shown(network: Network, fits: [Fit]) -> List<Text> {
 
 fn fits(numbers: Numbers, area: Text? = none, begun: [Str] = []) -> List<Text> {
   loaded = sample.load()
-  shown(loaded, find(loaded, Scribble { numbers, area }, sample.ids(begun)))
+  shown(
+    loaded,
+    find(loaded, Scribble { numbers, area: area.map(name => AreaName(name)) }, sample.ids(begun)),
+  )
 }
 
 test "later numbers settle which of two junctions was meant" {
@@ -149,7 +152,9 @@ fn best_by_model(network: Network, scribble: Scribble) -> Set<Candidate> {
   var found = List<Candidate>()
   nothing_yet = Candidate { walk: [], skips: 0, mistypes: 0 }
   list_candidates(network, scribble.numbers, scribble.numbers.size / 3, nothing_yet, edit found)
-  if scribble.area is some(area) { found.retain(c => network.junctions[c.walk[0]].area == area) }
+  if scribble.area is some(area) {
+    found.retain(c => network.junctions[c.walk[0]].area == area.key)
+  }
 
   least = found.map(c => (c.skips + c.mistypes, c.mistypes)).min()
   Set.of(found.filter(c => (c.skips + c.mistypes, c.mistypes) == least))
@@ -181,7 +186,7 @@ test "the rider can reach exactly the best fits, each once, and every repair is 
     world = small_world.draw(edit rng)
     scribble = Scribble {
       numbers: List.filled_by(2 + rng.below(5), _ => small_world.draw_number(edit rng)),
-      area: if rng.below(3) == 0 { "west" } else { none },
+      area: if rng.below(3) == 0 { AreaName("west") } else { none },
     }
 
     found = reachable(world, scribble, [])

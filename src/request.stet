@@ -1,5 +1,5 @@
 // Parses a line that a rider typed.
-import ./fit { Numbers, Scribble }
+import ./fit { AreaName, Numbers, Scribble }
 import ./network { Number, parse_number }
 import ./refusal { Refusal }
 
@@ -38,7 +38,7 @@ pub fn parse(line: [u8]) -> Request {
 
 fn scribble_from(words: [Str]) -> Scribble {
   at = words.find("in") else return Scribble { numbers: numbers_from(words) }
-  Scribble { numbers: numbers_from(words[..at]), area: words[at + 1..].join(" ") }
+  Scribble { numbers: numbers_from(words[..at]), area: AreaName(words[at + 1..].join(" ")) }
 }
 
 fn numbers_from(words: [Str]) -> Numbers {

@@ -4,7 +4,7 @@ test "numbers may be separated as people scribble them" {
 }
 
 expect parse("12 8 IN Noord-Oost  in 2")
-  == :plan(Scribble { numbers: [12, 8], area: "noord-oost in 2" })
+  == :plan(Scribble { numbers: [12, 8], area: AreaName("noord-oost in 2") })
 
 expect parse("08") == :sign(8)
 expect parse("at 8") == :sign(8)
