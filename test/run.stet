@@ -66,6 +66,24 @@ fn check_costly_lines(rider: net.Conn, longest: Str) {
   }
 }
 
+// Runs `ride` while the crowd waits for its fits, and panics if it had to wait for them too.
+fn expect_no_wait<E>(crowd: [net.Conn], longest: Str, ride: fn() fails E) {
+  start = Clock.monotonic()
+  for planner in crowd { send(planner, longest) }
+  expect_reply(crowd[0], "CONFIRM")
+
+  ride_start = Clock.monotonic()
+  ride()
+  waited = Clock.monotonic() - ride_start
+
+  for planner in crowd[1..] { expect_reply(planner, "CONFIRM") }
+  total = Clock.monotonic() - start
+  if waited > total / 2 {
+    Log.line("waited {waited} of the {total} that the fits took")
+    panic("a rider waited for other people's fits")
+  }
+}
+
 fn main() {
   var rng = random.new(1)
   numbers = List.filled_by(side * side, _ => 1 + rng.below(99))
@@ -95,6 +113,18 @@ fn main() {
     ("{numbers[2 * side + 3]}", "pick 1: {numbers[2 * side + 3]} J{2 * side + 3} "),
     ("pick 1", "({198 * link_metres} m "),
   ]
+
+  // This comes before any other pick, since the runtime stops queueing work that has been quick.
+  for (line, wanted) in exchanges[1..5] {
+    send(riders[0], line)
+    expect_reply(riders[0], wanted)
+  }
+
+  expect_no_wait(riders[1..], spaced(scribble), () => {
+    send(riders[0], "pick 1")
+    expect_reply(riders[0], "NEXT")
+  })
+
   for (line, wanted) in exchanges {
     for rider in riders { send(rider, line) }
     for rider in riders { expect_reply(rider, wanted) }
