@@ -121,8 +121,10 @@ fn main() {
   }
 
   expect_no_wait(riders[1..], spaced(scribble), () => {
-    send(riders[0], "pick 1")
-    expect_reply(riders[0], "NEXT")
+    for line in ["pick 1", "next", "undo", "{route[4]}"] {
+      send(riders[0], line)
+      expect_reply(riders[0], "NEXT")
+    }
   })
 
   for (line, wanted) in exchanges {
