@@ -52,6 +52,10 @@ pub fn Dialogue.new(network: Frozen<Network>) -> Dialogue {
 
 pub fn Dialogue.is_riding(self) -> Bool { @ride is some(ride) and not ride.has_arrived() }
 
+pub fn Dialogue.is_planning_step(self, request: Request) -> Bool {
+  request is :plan(_) or (request is :pick(_) and @question is some(:which_fit(_, _)))
+}
+
 pub fn Dialogue.respond(edit self, request: Request) -> Text {
   // Only a yes starts a ride, or changes the route that it follows or where it ends.
   claim request is :yes or finish_of(@ride) == finish_of(old @ride)

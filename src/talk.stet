@@ -52,7 +52,7 @@ fn read_request(edit connection: listener.Connection) -> Request {
 
 // A fit looks at the whole network, so it runs on a helper thread, and riders don't wait for it.
 fn respond(edit dialogue: Dialogue, asked: Request) -> Text {
-  if asked is not :plan(_) | :pick(_) { return dialogue.respond(asked) }
+  if not dialogue.is_planning_step(asked) { return dialogue.respond(asked) }
 
   (updated, text) = cores.compute(() => {
     var draft = copy dialogue
