@@ -132,6 +132,14 @@ fn main() {
     for rider in riders { expect_reply(rider, wanted) }
   }
 
+  // Nor is a reply held up by a string that came in the same packet.
+  expect_no_wait(riders[1..], spaced(scribble), () => {
+    send(riders[0], "next\n{spaced(scribble)}")
+    expect_reply(riders[0], "NEXT")
+  })
+
+  expect_reply(riders[0], "CONFIRM")
+
   check_costly_lines(riders[0], spaced(scribble))
 
   // On Windows, :term is a kill.
