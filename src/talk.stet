@@ -33,7 +33,13 @@ pub fn handle_connection(edit connection: listener.Connection, network: Frozen<N
     // safe while no command reaches beyond its own connection.
     {
       asked = read_request(edit connection)
-      connection.send(respond(edit dialogue, asked))
+      if dialogue.is_planning_step(asked) {
+        connection.flush()
+        connection.send(respond_on_helper(edit dialogue, asked))
+      } else {
+        connection.send(dialogue.respond(asked))
+      }
+
       if asked is :quit { return }
     } catch Refusal(reason) {
       connection.send(reply.refused(reason))
@@ -51,9 +57,7 @@ fn read_request(edit connection: listener.Connection) -> Request {
 }
 
 // A fit looks at the whole network, so it runs on a helper thread, and riders don't wait for it.
-fn respond(edit dialogue: Dialogue, asked: Request) -> Text {
-  if not dialogue.is_planning_step(asked) { return dialogue.respond(asked) }
-
+fn respond_on_helper(edit dialogue: Dialogue, asked: Request) -> Text {
   (updated, text) = cores.compute(() => {
     var draft = copy dialogue
     answer = draft.respond(asked)
