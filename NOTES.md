@@ -4,6 +4,12 @@
 - **Do paths open and close while the server runs?** The spec speaks of a "supplied network", so it's a file that is read once, at the start. A new closure takes a restart, which ends every ride.
 - **Should a ride outlive its connection?** The spec has no accounts and saves nothing, so it doesn't. A rider who is cut off types the string again, and reports the sign in front of them.
 - **What is "equally well"?** Here it's as many skipped numbers and as many mistyped ones. Length and closures never break a tie, since they don't say which place the rider meant.
+- **Should an expected number always be believed?** It is, so a rider at another junction with that number is misplaced with no question. On the sample's `12 35 57 79 12`, one who reports nothing until Doorn is put back in Utrecht. Asking instead would interrupt ordinary rides.
+- **Should a lost rider be able to say where they are?** They can only pick among the near junctions with that number, and theirs may not be one. They're also taken to have left the route where they were last seen or where it's nearest, and the file's order settles a tie. So between the arms of a horseshoe, they may be sent back to the one they've ridden. Listing more would make the questions longer.
+- **May a wrong turn cut a short round trip?** It can, with no warning. On the sample's `12 34 56 57 35 12`, a rider who sets off the wrong way and reports 35 is sent home. The alternative is to ask whenever a shortcut drops most of the ride.
+- **Should `undo` go back further?** It takes back one sign. A rider who follows a mistyped sign with the right one, and not with `undo`, can't get back what the first cut out, except by typing the string again.
+- **Should a doubled number be dropped?** The spec names only skipped and mistyped ones, so `12 34 34 56 78` becomes a ride out from 34 and back.
+- **Should the file be refused if it repeats itself?** It isn't. Two junctions with the same number, name and area give options that read alike. A second `path` line is a second path, so adding a `closed` copy of a line doesn't close the first.
 
 ## Rules that must always hold
 1. I'm never sent between two junctions that no open path joins, on my route or on a way back to it.

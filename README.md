@@ -63,12 +63,13 @@ With 10,000 junctions, a usual string takes a millisecond or two to fit, and the
 ## What's proved
 The proofs cover each request that gets an answer. They don't rule out a panic, which ends that rider's connection.
 
-- **Open paths.** In every route that's offered or ridden, detours and ways back included, each junction is joined to the next by an open path of the loaded network, and that link has that path's length. This rests on a check at run time. Reading the file into that network is only tested.
+- **Open paths.** In every route that's offered or ridden, detours and ways back included, each junction is joined to the next by an open path of the loaded network, and that link has that path's length. This rests on a check at run time. Reading the file into that network, and printing a route's numbers, are only tested.
 - **Distance.** The total that's printed for an offer, or for a ride in `NEXT`, is exactly the sum of that route's links. That `NEXT` is about the rider's current ride is only tested.
 - **Ties.** When the search finds several fits, the rider is asked, and each is listed. A fit is offered only if the rider picked it or the search found no other, and picking a whole fit offers it unless it's found to be blocked. That the search finds every tie, and where an option with `...` leads, are only tested.
 - **Changes.** Undoing a whole fit's repairs gives back the numbers that were searched for. The route on offer is that fit, with a detour for exactly those steps that have no open path. The offer lists every repair and detour, in words that are only tested.
 - **Confirming.** Only `yes` starts a ride, or changes its confirmed route or where it ends. It's accepted exactly when a route is on offer, and the ride is then that route. Signs and `undo` are refused while a question is open.
-- **Ways back.** After a sign, the ride goes on from a junction that shows that number, and from the one that the rider picked if they were asked. Once it has rejoined the confirmed route, it follows that to the end. It rejoins where the rider is taken to have left, or up to three junctions past where they'd have been, and cuts out no loop. This rests on a check at run time too. Working out where they left and how far they strayed, and finding a way back whenever there is one, are only tested.
+- **Signs.** After a sign, the ride goes on from a junction that shows that number, and from the one that the rider picked if they were asked. A rider who kept to the route is put where they are, or can pick that, unless the sign has the number last reported or one of the next three. Which junction such a sign means, and where a rider who strayed is and left the route, are only tested.
+- **Ways back.** A way back rejoins the confirmed route where the rider is taken to have left, or up to three junctions past where they'd have been, and the ride then follows that route to the end. It never rejoins past a point where the route ahead revisits a junction, but it can still cut out most of a short round trip. This rests on a check at run time too. Finding a way back whenever there is one is only tested.
 
 ## What's checked at run time
 The searches for shortest ways aren't proved. On every call, each way is checked to begin and end where it should, and each route to follow open paths. The proof is that no answer can skip those checks.
@@ -79,4 +80,4 @@ Three slow models are compared with the code, in small generated networks:
 - One tries every way, to check where a sign places a rider, and which way back they get. No two ways in its networks are equally long, since no rule chooses between those.
 - One holds whole conversations, to check the replies word for word, that a detour is the shortest, when a route is blocked, and what `no` and `undo` do.
 
-Examples test reading the file and the commands, the line limit and each timeout, shutdown, and many riders at once.
+Examples test reading the file and the commands, the line limit and each timeout, shutdown, and many riders at once. On 10,000 junctions, a script checks that an oddly filled line costs no more than twice the longest string, and that riding doesn't wait for other people's fits.
