@@ -224,6 +224,37 @@ test "the last sign of a round trip may mean that the rider set off the wrong wa
     """
 }
 
+test "a wrong turn doesn't throw away a short round trip" {
+  var rider = after(["12 34 56 57 35 12", "yes"])
+  expect rider.say("35") == """
+    pick 1: 35 De Uithof (Kromme Rijn), having left your route at 12 with 18450 m to go
+    pick 2: 35 De Uithof (Kromme Rijn), on your route with 3800 m to go
+    CHOOSE Where are you?
+    """
+  expect rider.say("pick 1") == """
+    at 35 De Uithof (Kromme Rijn)
+    back 35 56, to rejoin your route at 56 Bunnik (Kromme Rijn)
+    NEXT 56 57 35 (15450 m to the finish)
+    """
+
+  for line in ["undo", "35"] { _ = rider.say(line) }
+  expect rider.say("pick 2") == "at 35 De Uithof (Kromme Rijn)\nNEXT 12 (3800 m to the finish)"
+}
+
+test "a shortcut near the end of a round trip is taken" {
+  var rider = after(["12 34 56 57 35 12", "yes", "57", "35"])
+  expect rider.say("34") == """
+    at 34 Amelisweerd (Kromme Rijn)
+    back 34 12, to rejoin your route at 12 Utrecht (Kromme Rijn)
+    NEXT 12 (2900 m to the finish)
+    """
+}
+
+test "a shortcut may leave out all of a route that isn't a round trip" {
+  var rider = after(["12 34 56 57 35", "yes"])
+  expect rider.say("35") == "at 35 De Uithof (Kromme Rijn)\nARRIVED"
+}
+
 test "a rider on a route there and back can say that they're still on the way out" {
   var rider = after(["12 34 56 78 90 64 90 78 56 34 12", "yes"])
   expect rider.say("90") == """
