@@ -7,6 +7,7 @@ import ./refusal { Refusal }
 import ./reply
 import ./request { Request }
 import ./ride { Position, Ride }
+import ./route { Route }
 
 // What the rider was last asked, and hasn't answered yet.
 type Question =
@@ -21,7 +22,7 @@ pub type Dialogue {
   ride_before_sign: Ride? = none,  // for undo
 }
   claim @ride_before_sign is none or finish_of(@ride_before_sign) == finish_of(@ride)
-  claim @ride_before_sign is none or confirmed_in(@ride_before_sign) == confirmed_in(@ride)
+  claim @ride_before_sign is none or identical(confirmed_in(@ride_before_sign), confirmed_in(@ride))
 
   // A route's own claims are about the network that it holds, and that's always this one.
   claim if @question is some(:confirm(offered)) { offered.is_on(@network) }
@@ -35,8 +36,8 @@ pub type Dialogue {
 
 spec fn finish_of(ride: Ride?) -> JunctionId? { ride?.ahead.junctions.last() }
 
-spec fn confirmed_in(ride: Ride?) -> [JunctionId] {
-  if ride is some(begun) { begun.confirmed } else { [] }
+spec fn confirmed_in(ride: Ride?) -> Route? {
+  if ride is some(begun) { begun.confirmed } else { none }
 }
 
 spec fn picked_fit(request: Request, question: Question?) -> Fit? {
@@ -59,7 +60,7 @@ pub fn Dialogue.is_planning_step(self, request: Request) -> Bool {
 pub fn Dialogue.respond(edit self, request: Request) -> Text {
   // Only a yes starts a ride, or changes the route that it follows or where it ends.
   claim request is :yes or finish_of(@ride) == finish_of(old @ride)
-  claim request is :yes or confirmed_in(@ride) == confirmed_in(old @ride)
+  claim request is :yes or identical(confirmed_in(@ride), confirmed_in(old @ride))
 
   // A yes is accepted exactly when a route is on offer, and the ride is then that route.
   claim if request is :yes {
@@ -67,7 +68,7 @@ pub fn Dialogue.respond(edit self, request: Request) -> Text {
       succeeds
         and @ride is some(ride)
         and identical(ride.ahead, offered.route)
-        and ride.confirmed == offered.route.junctions
+        and identical(ride.confirmed, offered.route)
         and ride.links_back == 0
     } else {
       fails
@@ -239,7 +240,7 @@ fn Dialogue.undo(edit self) -> Text {
 
 fn Dialogue.continue_on(edit self, ride: Ride, before_sign: Ride? = none) -> Text {
   proved require before_sign is none or finish_of(before_sign) == finish_of(ride)
-  proved require before_sign is none or confirmed_in(before_sign) == ride.confirmed
+  proved require before_sign is none or identical(confirmed_in(before_sign), confirmed_in(ride))
   proved require ride.ahead.is_on(@network)
   proved require if before_sign is some(earlier) { earlier.ahead.is_on(@network) }
 

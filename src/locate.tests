@@ -17,6 +17,13 @@ fn draw_ride(edit rng: random.Rng, world: Frozen<Network>) -> Ride {
   Ride(Route.along(world, walk) else panic("it follows open paths"))
 }
 
+// Such a ride, and then the shortest way home.
+fn draw_round_trip(edit rng: random.Rng, world: Frozen<Network>) -> Ride {
+  out = draw_ride(edit rng, world).ahead
+  home = explore.shortest_route(world, out.finish(), out.start()) else panic("they came that way")
+  Ride(out.followed_by(home))
+}
+
 fn Ride.trip(self) -> Trip { Trip { ahead: @ahead.junctions, links_back: @links_back } }
 
 test "signs place a rider, and ways lead back, just as in the model" {
@@ -63,4 +70,34 @@ test "a rider who is asked where they left the route can give the true answer" {
   }
 
   expect questions > 100
+}
+
+// What's left of the confirmed route, for a rider who has followed the ride for some links.
+fn Ride.metres_on_route(self, links_followed: Size = 0) -> Int {
+  @ahead.after(max(links_followed, @links_back)).metres()
+}
+
+test "no unexpected sign costs over half of a round trip, unless the rider says they rode it" {
+  var rng = random.new(8), shortcuts = 0
+  for _ in 0..1000 {
+    world = small_world.draw_untied(edit rng)
+    var rider = draw_round_trip(edit rng, world)
+    whole = rider.ahead.metres()
+    for _ in 0..4 {
+      sign = world.junctions[rng.below(world.junctions.size)].number
+      options = locate(rider, sign)
+      position = rng.choice(options) else continue
+      moved = rider.moved_to(position) else continue
+      if rider.links_to_expected(sign) is none {
+        said_to_be_ridden = if options.size > 1 { position.links_followed } else { 0 }
+        left_out = rider.metres_on_route(said_to_be_ridden) - moved.metres_on_route()
+        expect 2 * left_out <= whole
+        if 3 * left_out > whole { shortcuts += 1 }
+      }
+
+      rider = moved
+    }
+  }
+
+  expect shortcuts > 100
 }

@@ -11,12 +11,12 @@ const lookahead = 3
 pub type Ride {
   pub readonly ahead: Route,
   pub readonly links_back: Size = 0,
-  pub readonly confirmed: ProofOnly<List<JunctionId>>,
+  pub readonly confirmed: ProofOnly<Route>,
 }
   claim @links_back <= @ahead.links.size
 
   // After any way back, the ride follows the confirmed route to its end.
-  claim is_tail(@on_route(), @confirmed)
+  claim is_tail(@on_route(), @confirmed.junctions)
 
 // What's left to ride of the confirmed route.
 pub spec fn Ride.on_route(self) -> [JunctionId] { @ahead.junctions[@links_back..] }
@@ -34,9 +34,7 @@ pub spec fn Position.belongs_to(self, ride: Ride) -> Bool {
     and (@links_strayed > 0 or @junction == ride.ahead.junctions[@links_followed])
 }
 
-pub fn Ride.new(take route: Route) -> Ride {
-  Ride { confirmed: proof_only(route.junctions), ahead: route }
-}
+pub fn Ride.new(take route: Route) -> Ride { Ride { confirmed: proof_only(route), ahead: route } }
 
 pub fn Ride.has_arrived(self) -> Bool { @ahead.links.is_empty() }
 
@@ -59,7 +57,7 @@ pub fn Ride.advanced(self, links: Size) -> Ride {
   require links <= @ahead.links.size
   claim result.ahead.finish() == @ahead.finish()
   claim result.ahead.is_on(@ahead.network)
-  claim result.confirmed == @confirmed
+  claim identical(result.confirmed, @confirmed)
 
   Ride {
     ahead: @ahead.after(links),
@@ -75,7 +73,7 @@ pub fn Ride.moved_to(self, position: Position) -> Ride? {
   claim if result is some(moved) { moved.ahead.start() == position.junction }
   claim if result is some(moved) { moved.ahead.finish() == @ahead.finish() }
   claim if result is some(moved) { moved.ahead.is_on(@ahead.network) }
-  claim if result is some(moved) { moved.confirmed == @confirmed }
+  claim if result is some(moved) { identical(moved.confirmed, @confirmed) }
 
   // A rider who hasn't strayed just carries on.
   claim if position.links_strayed == 0 {
@@ -85,6 +83,13 @@ pub fn Ride.moved_to(self, position: Position) -> Ride? {
   claim if result is some(moved) {
     left_at = max(position.links_followed, @links_back)
     may_rejoin(@ahead.junctions[left_at..], position.links_strayed, moved.on_route())
+  }
+
+  // On a round trip, no way back leaves out more than half of the trip.
+  claim if result is some(moved) and @confirmed.start() == @confirmed.finish() {
+    left_at = max(position.links_followed, @links_back)
+    rejoined_at = @ahead.junctions.size - moved.on_route().size
+    2 * @ahead.links[left_at..rejoined_at].sum() <= @confirmed.links.sum()
   }
 
   left = @advanced(position.links_followed)
@@ -116,7 +121,7 @@ fn Ride.rejoined(self, from: JunctionId, links_strayed: Size) -> Ride? {
   claim if result is some(moved) { moved.ahead.start() == from }
   claim if result is some(moved) { moved.ahead.finish() == @ahead.finish() }
   claim if result is some(moved) { moved.ahead.is_on(@ahead.network) }
-  claim if result is some(moved) { moved.confirmed == @confirmed }
+  claim if result is some(moved) { identical(moved.confirmed, @confirmed) }
   claim if result is some(moved) { may_rejoin(@on_route(), links_strayed, moved.on_route()) }
 
   goals = @ahead.junctions[@links_back..=@rejoin_limit(links_strayed)]
@@ -137,7 +142,7 @@ fn Ride.with_way_back(self, way: [JunctionId]) -> Ride {
   claim way.first() == result.ahead.start()
   claim result.ahead.finish() == @ahead.finish()
   claim result.ahead.is_on(@ahead.network)
-  claim result.confirmed == @confirmed
+  claim identical(result.confirmed, @confirmed)
   claim @on_route().find(way[way.size - 1]) is some(at) and result.on_route() == @on_route()[at..]
 
   way_back = Route.along(@ahead.network, way) else panic("only open paths were explored")
