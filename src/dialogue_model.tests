@@ -31,7 +31,7 @@ pub fn Model.respond(edit self, request: Request, listed: [Position]) -> Text {
       if picked.is_whole { @offer(picked) } else { @search(scribble, picked.junctions()) }
     }
     (:pick(n), :positions(options)) => @move_to(options.get(n - 1) else fail Refusal.no_such_option)
-    (:yes, :offer(walk)) => @ride(Trip { ahead: walk, links_back: 0 })
+    (:yes, :offer(walk)) => @ride(Trip(walk))
     (:pick(_) | :yes, _) | (:no, :nothing) => fail Refusal.not_asked
     (:no, _) => {
       @asked = :nothing
@@ -143,7 +143,7 @@ fn Model.ride(edit self, trip: Trip, before_sign: Trip? = none) -> Text {
 }
 
 fn Model.progress(self, trip: Trip) -> Text {
-  Trip { ahead, links_back } = trip
+  Trip { ahead, links_back, .. } = trip
   var text = "at {@name(ahead[0])}\n"
   if links_back > 0 {
     text.add("back {@signs(ahead[..=links_back])}, ")

@@ -24,22 +24,31 @@ fn draw_round_trip(edit rng: random.Rng, world: Frozen<Network>) -> Ride {
   Ride(out.followed_by(home))
 }
 
-fn Ride.trip(self) -> Trip { Trip { ahead: @ahead.junctions, links_back: @links_back } }
+fn Ride.trip(self, confirmed: [JunctionId]) -> Trip {
+  Trip { confirmed, ahead: @ahead.junctions, links_back: @links_back }
+}
 
 test "signs place a rider, and ways lead back, just as in the model" {
+  is_round_trip = each(false, true)
   var rng = random.new(5), option_counts = Set<Int>(), way_back_sizes = Set<Int?>()
   for _ in 0..600 {
     world = small_world.draw_untied(edit rng)
-    var rider = draw_ride(edit rng, world)
+    var rider = if is_round_trip {
+      draw_round_trip(edit rng, world)
+    } else {
+      draw_ride(edit rng, world)
+    }
+
+    confirmed = copy rider.ahead.junctions
     for _ in 0..4 {
       sign = world.junctions[rng.below(world.junctions.size)].number
-      (found, expected) = (locate(rider, sign), rider.trip().positions(world, sign))
+      (found, expected) = (locate(rider, sign), rider.trip(confirmed).positions(world, sign))
       expect Set.of(found) == Set.of(expected) and found.size == expected.size
       option_counts.add(found.size)
 
       moves = found.map(position => rider.moved_to(position))
       for i, moved in moves {
-        expect moved?.trip() == rider.trip().moved_to(world, found[i])
+        expect moved?.trip(confirmed) == rider.trip(confirmed).moved_to(world, found[i])
         way_back_sizes.add(moved?.links_back)
       }
 

@@ -12,14 +12,23 @@ pub type Ride {
   pub readonly ahead: Route,
   pub readonly links_back: Size = 0,
   pub readonly confirmed: ProofOnly<Route>,
+  round_trip_metres: Int?,
 }
   claim @links_back <= @ahead.links.size
+  claim @round_trip_metres == if @is_round_trip() { @confirmed.links.sum() } else { none }
 
   // After any way back, the ride follows the confirmed route to its end.
   claim is_tail(@on_route(), @confirmed.junctions)
 
 // What's left to ride of the confirmed route.
 pub spec fn Ride.on_route(self) -> [JunctionId] { @ahead.junctions[@links_back..] }
+
+pub spec fn Ride.is_round_trip(self) -> Bool { @confirmed.start() == @confirmed.finish() }
+
+// Whether a way back from the start of `ahead` may leave out the route up to this many links on.
+spec fn Ride.may_cut_to(self, links: Int) -> Bool {
+  not @is_round_trip() or 2 * @ahead.links[@links_back..links].sum() <= @confirmed.links.sum()
+}
 
 spec fn is_tail(tail: [JunctionId], whole: [JunctionId]) -> Bool {
   tail.size <= whole.size and tail == whole[whole.size - tail.size..]
@@ -34,7 +43,10 @@ pub spec fn Position.belongs_to(self, ride: Ride) -> Bool {
     and (@links_strayed > 0 or @junction == ride.ahead.junctions[@links_followed])
 }
 
-pub fn Ride.new(take route: Route) -> Ride { Ride { confirmed: proof_only(route), ahead: route } }
+pub fn Ride.new(take route: Route) -> Ride {
+  round_trip_metres = if route.start() == route.finish() { route.metres() } else { none }
+  Ride { confirmed: proof_only(route), round_trip_metres, ahead: route }
+}
 
 pub fn Ride.has_arrived(self) -> Bool { @ahead.links.is_empty() }
 
@@ -63,6 +75,7 @@ pub fn Ride.advanced(self, links: Size) -> Ride {
     ahead: @ahead.after(links),
     links_back: max(@links_back - links, 0),
     confirmed: @confirmed,
+    round_trip_metres: @round_trip_metres,
   }
 }
 
@@ -86,7 +99,7 @@ pub fn Ride.moved_to(self, position: Position) -> Ride? {
   }
 
   // On a round trip, no way back leaves out more than half of the trip.
-  claim if result is some(moved) and @confirmed.start() == @confirmed.finish() {
+  claim if result is some(moved) and @is_round_trip() {
     left_at = max(position.links_followed, @links_back)
     rejoined_at = @ahead.junctions.size - moved.on_route().size
     2 * @ahead.links[left_at..rejoined_at].sum() <= @confirmed.links.sum()
@@ -123,6 +136,7 @@ fn Ride.rejoined(self, from: JunctionId, links_strayed: Size) -> Ride? {
   claim if result is some(moved) { moved.ahead.is_on(@ahead.network) }
   claim if result is some(moved) { identical(moved.confirmed, @confirmed) }
   claim if result is some(moved) { may_rejoin(@on_route(), links_strayed, moved.on_route()) }
+  claim if result is some(moved) { @may_cut_to(@ahead.junctions.size - moved.on_route().size) }
 
   goals = @ahead.junctions[@links_back..=@rejoin_limit(links_strayed)]
   ways = explore.ways_to_near_goals(@ahead.network, [from], :open_paths, goals)
@@ -152,23 +166,31 @@ fn Ride.with_way_back(self, way: [JunctionId]) -> Ride {
     ahead: way_back.followed_by(rest.after(meeting)),
     links_back: way_back.links.size,
     confirmed: @confirmed,
+    round_trip_metres: @round_trip_metres,
   }
 }
 
 // How many links along `ahead` a rider who strayed from its start may rejoin it. A round trip
 // passes near its own finish, so with no limit a way back could cut out the whole trip. Hence it's
-// a little past where the rider would have been by now, or before the route revisits a junction.
+// a little past where the rider would have been by now, or before the route revisits a junction or
+// more than half of a round trip is left out.
 pub fn Ride.rejoin_limit(self, links_strayed: Size) -> Size {
   claim @links_back <= result <= min(@links_back + links_strayed + 3, @ahead.links.size)
   claim has_no_loop(@ahead.junctions[@links_back..=result])
+  claim every links in @links_back..=result { @may_cut_to(links) }
 
-  // Only the finish or a loop makes it any less.
+  // Only the finish, a loop or half of a round trip makes it any less.
   claim result == min(@links_back + links_strayed + 3, @ahead.links.size)
     or @ahead.junctions[@links_back..=result].has(@ahead.junctions[result + 1])
+    or not @may_cut_to(result + 1)
 
   furthest = min(@links_back + links_strayed + lookahead, @ahead.links.size)
-  var limit = @links_back, passed = Set.of([@ahead.junctions[@links_back]])
-  while limit < furthest and passed.add(@ahead.junctions[limit + 1]) { limit += 1 }
+  var limit = @links_back, metres_cut = 0, passed = Set.of([@ahead.junctions[@links_back]])
+  while limit < furthest and passed.add(@ahead.junctions[limit + 1]) {
+    metres_cut += @ahead.links[limit]
+    if @round_trip_metres is some(whole) and 2 * metres_cut > whole { break }
+    limit += 1
+  }
 
   limit
 }

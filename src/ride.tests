@@ -75,3 +75,34 @@ test "a way back may be exactly twice as long as the nearest, but has to leave l
   expect rejoins_at([(0, 150), (1, 249)]) == 1
   expect rejoins_at([(0, 150), (1, 250)]) == 0
 }
+
+// A round trip goes 0 1 2 3 0, in links of these lengths. Junction 4 is beside 2, and 5 beside 3.
+fn round_trip(links: [Int]) -> Ride {
+  var text = "area A\n"
+  for i in 0..6 { text.add("junction {i} {i} J\n") }
+  for i, metres in links { text.add("path {i} {(i + 1) % 4} {metres}\n") }
+  text.add("path 4 2 1\npath 5 3 1\n")
+
+  walk = List.filled_by(5, i => JunctionId(i % 4))
+  Ride(Route.along(sample.parse(text), walk) else panic("it's open"))
+}
+
+fn Ride.lost_at(self, id: Size, links_followed: Size = 0) -> Ride {
+  position = Position { junction: JunctionId(id), links_followed, links_strayed: 1 }
+  @moved_to(position) else panic("there's a way back")
+}
+
+test "a way back may leave out exactly half of a round trip, and not a metre more" {
+  expect round_trip([100, 100, 100, 100]).lost_at(4).numbers() == [4, 2, 3, 0]
+  expect round_trip([100, 101, 100, 100]).lost_at(4).numbers() == [4, 2, 1, 2, 3, 0]
+}
+
+test "it's half of the whole trip, from where the rider left it or was to rejoin it" {
+  ride = round_trip([150, 100, 100, 50])
+  expect ride.lost_at(5, links_followed: 1).numbers() == [5, 3, 0]
+  expect ride.advanced(1).lost_at(5).numbers() == [5, 3, 0]
+
+  lost = ride.lost_at(4)
+  expect lost.numbers() == [4, 2, 1, 2, 3, 0]
+  expect lost.lost_at(5).numbers() == [5, 3, 0]
+}

@@ -51,30 +51,36 @@ pub fn links_of(world: Network, walk: [JunctionId]) -> List<Int> {
   })
 }
 
-pub data Trip { ahead: List<JunctionId>, links_back: Int }
+pub data Trip { confirmed: List<JunctionId>, ahead: List<JunctionId>, links_back: Int }
+
+pub fn Trip.new(walk: [JunctionId]) -> Trip { Trip { confirmed: walk, ahead: walk, links_back: 0 } }
 
 // The places in `ahead` where a way back from this position may end.
-fn Trip.rejoining_points(self, position: Position) -> List<Int> {
+fn Trip.rejoining_points(self, world: Network, position: Position) -> List<Int> {
   left_at = max(position.links_followed, @links_back)
+  is_round_trip = @confirmed.first() == @confirmed.last()
+  half = links_of(world, @confirmed).sum() / 2
   List.filled_by(@ahead.size - left_at, i => left_at + i).filter(at => {
     cut = @ahead[left_at..=at]
-    at <= left_at + position.links_strayed + 3 and Set.of(cut).size == cut.size
+    at <= left_at + position.links_strayed + 3
+      and Set.of(cut).size == cut.size
+      and (not is_round_trip or links_of(world, cut).sum() <= half)
   })
 }
 
 pub fn Trip.moved_to(self, world: Network, position: Position) -> Trip? {
   followed = position.links_followed
   if position.links_strayed == 0 {
-    return Trip { ahead: @ahead[followed..], links_back: max(@links_back - followed, 0) }
+    return Trip { ..self, ahead: @ahead[followed..], links_back: max(@links_back - followed, 0) }
   }
 
-  points = @rejoining_points(position)
+  points = @rejoining_points(world, position)
   var trips = List<Trip>()
   for way in near_ways(world, [position.junction], true, id => points.any(at => @ahead[at] == id)) {
     off_route = way.walk[..way.walk.size - 1]
     if trips.is_empty() or off_route.all(id => not @ahead[points[0]..].has(id)) {
       meeting = points.filter(at => @ahead[at] == way.end())[0]
-      trips.push(Trip { ahead: off_route + @ahead[meeting..], links_back: off_route.size })
+      trips.push(Trip { ..self, ahead: off_route + @ahead[meeting..], links_back: off_route.size })
     }
   }
 
@@ -93,7 +99,8 @@ pub fn Trip.positions(self, world: Network, sign: Number) -> List<Position> {
   Set.of(near + far).keys().filter(position => {
     first = near.first_where(other => other.junction == position.junction) else return true
     second = far.filter(other => other.junction == position.junction)
-    in_reach = second.count(other => @rejoining_points(first).any(at => at >= other.links_followed))
+    points = @rejoining_points(world, first)
+    in_reach = second.count(other => points.any(at => at >= other.links_followed))
     if @ahead.has(position.junction) {
       position != first or in_reach == 0
     } else {
