@@ -40,6 +40,11 @@ spec fn confirmed_in(ride: Ride?) -> Route? {
   if ride is some(begun) { begun.confirmed } else { none }
 }
 
+// The rides that undo can go back to, oldest first.
+spec fn Dialogue.undoable(self) -> [Ride] {
+  if @ride_before_sign is some(ride) { [ride] } else { [] }
+}
+
 spec fn picked_fit(request: Request, question: Question?) -> Fit? {
   (:pick(choice), some(:which_fit(_, options))) = (request, question) else return none
   if 1 <= choice <= options.size { options[choice - 1] } else { none }
@@ -126,6 +131,30 @@ pub fn Dialogue.respond(edit self, request: Request) -> Text {
             @ride is some(moved) and moved.ahead.junctions == ride.ahead.junctions[links..]
           }
       }
+    }
+  }
+
+  // Each sign that changes the ride keeps the one before it, up to ten, and a yes forgets them.
+  claim if request is :yes and succeeds { @undoable().is_empty() }
+  claim if request is not :yes | :undo {
+    if @ride?.ahead.junctions == (old @ride)?.ahead.junctions {
+      identical(@ride, old @ride) and identical(@undoable(), (old self).undoable())
+    } else {
+      old @ride is some(before)
+        and identical(@undoable(), (old self).undoable().last_items(9) + [before])
+    }
+  }
+
+  // Undo goes back to the latest of those, exactly as it was, and keeps the rest.
+  claim if request is :undo and old @question is none {
+    if (old self).undoable().last() is some(before) {
+      succeeds
+        and @ride is some(ride)
+        and identical(ride, before)
+        and identical(@undoable() + [before], (old self).undoable())
+        and result == reply.progress(before)
+    } else {
+      fails :nothing_to_undo
     }
   }
 

@@ -431,27 +431,25 @@ test "whatever a rider types, they're told open routes and exact distances" {
   }
 }
 
+fn Dialogue.say_with(edit self, edit model: Model, line: Str) -> Text {
+  said = @say(line)
+  listed: [Position] = if @question is some(:which_position(options)) { options } else { [] }
+  expected = model.respond(request.parse(line), listed) catch reason {
+    "ERR {reason.name} {reason.message}\n"
+  }
+
+  expect "{said}\n" == expected
+  said
+}
+
 test "whatever a rider types, the reply is the model's, word for word" {
   var rng = random.new(6), heard = Set<Text>()
   for _ in 0..400 {
     world = small_world.draw_untied(edit rng)
     var rider = Dialogue(world), model = Model(world), said = ""
     for _ in 0..50 {
-      line = draw_line(edit rng, said)
-      said = rider.say(line)
+      said = rider.say_with(edit model, draw_line(edit rng, said))
       heard.extend(said.words().map(word => "{word}"))
-
-      listed: [Position] = if rider.question is some(:which_position(options)) {
-        options
-      } else {
-        []
-      }
-
-      expected = model.respond(request.parse(line), listed) catch reason {
-        "ERR {reason.name} {reason.message}\n"
-      }
-
-      expect "{said}\n" == expected
     }
   }
 
@@ -461,4 +459,23 @@ test "whatever a rider types, the reply is the model's, word for word" {
   ] {
     expect heard.has(word)
   }
+}
+
+test "however long a ride has been, undo goes back through it as the model does" {
+  var rng = random.new(9), depths = Set<Int>()
+  for _ in 0..200 {
+    world = small_world.draw_untied(edit rng)
+    var rider = Dialogue(world), model = Model(world), said = ""
+    for _ in 0..rng.below(100) {
+      line = draw_line(edit rng, said)
+      if line != "yes" or not rider.is_riding() { said = rider.say_with(edit model, line) }
+    }
+
+    _ = rider.say_with(edit model, "no")
+    var depth = 0
+    while rider.say_with(edit model, "undo").starts_with("at ") { depth += 1 }
+    depths.add(depth)
+  }
+
+  expect depths == Set.of(List.filled_by(11, depth => depth))
 }

@@ -17,7 +17,7 @@ pub type Model {
   world: Frozen<Network>,
   asked: Asked = :nothing,
   trip: Trip? = none,
-  before_sign: Trip? = none,
+  before_signs: List<Trip> = [],  // latest first
 }
 
 pub fn Model.new(world: Frozen<Network>) -> Model { Model { world } }
@@ -31,7 +31,7 @@ pub fn Model.respond(edit self, request: Request, listed: [Position]) -> Text {
       if picked.is_whole { @offer(picked) } else { @search(scribble, picked.junctions()) }
     }
     (:pick(n), :positions(options)) => @move_to(options.get(n - 1) else fail Refusal.no_such_option)
-    (:yes, :offer(walk)) => @ride(Trip(walk))
+    (:yes, :offer(walk)) => @ride(Trip(walk), [])
     (:pick(_) | :yes, _) | (:no, :nothing) => fail Refusal.not_asked
     (:no, _) => {
       @asked = :nothing
@@ -41,7 +41,10 @@ pub fn Model.respond(edit self, request: Request, listed: [Position]) -> Text {
       options = @current().positions(@world, number)
       @ask_where(options.sorted_by(option => listed.find(option) else listed.size))
     }
-    (:undo, :nothing) => @ride(@before_sign else fail Refusal.nothing_to_undo)
+    (:undo, :nothing) => {
+      before = @before_signs.first() else fail Refusal.nothing_to_undo
+      @ride(before, copy @before_signs[1..])
+    }
     (:sign(_) | :undo, _) => fail Refusal.answer_first
     (:next, _) => @progress(@current())
     (:places(_) | :help | :quit, _) => panic("these have no state to model")
@@ -134,11 +137,12 @@ fn Model.ask_where(edit self, options: [Position]) -> Text {
 
 fn Model.move_to(edit self, position: Position) -> Text {
   trip = @current()
-  @ride(trip.moved_to(@world, position) else fail Refusal.no_way_back, before_sign: trip)
+  moved = trip.moved_to(@world, position) else fail Refusal.no_way_back
+  @ride(moved, if moved == trip { @before_signs } else { [trip] + @before_signs.first_items(9) })
 }
 
-fn Model.ride(edit self, trip: Trip, before_sign: Trip? = none) -> Text {
-  self = Model { world: @world, trip, before_sign }
+fn Model.ride(edit self, trip: Trip, before_signs: [Trip]) -> Text {
+  self = Model { world: @world, trip, before_signs }
   @progress(trip)
 }
 
