@@ -6,7 +6,6 @@
 - **What is "equally well"?** Here it's as many skipped numbers and as many mistyped ones. Length and closures never break a tie, since they don't say which place the rider meant.
 - **Should an expected number always be believed?** It is, so a rider at another junction with that number is misplaced with no question. On the sample's `12 35 57 79 12`, one who reports nothing until Doorn is put back in Utrecht. Asking instead would interrupt ordinary rides.
 - **Should a lost rider be able to say where they are?** They can only pick among the near junctions with that number, and theirs may not be one. They're also taken to have left the route where they were last seen or where it's nearest, and the file's order settles a tie. So between the arms of a horseshoe, they may be sent back to the one they've ridden. Listing more would make the questions longer.
-- **Should `undo` go back further?** It takes back one sign. A rider who follows a mistyped sign with the right one, and not with `undo`, can't get back what the first cut out, except by typing the string again.
 - **Should a doubled number be dropped?** The spec names only skipped and mistyped ones, so `12 34 34 56 78` becomes a ride out from 34 and back.
 - **Should the file be refused if it repeats itself?** It isn't. Two junctions with the same number, name and area give options that read alike. A second `path` line is a second path, so adding a `closed` copy of a line doesn't close the first.
 
@@ -18,6 +17,7 @@
 5. No route becomes my ride until I've said yes to it.
 6. However lost I get, my ride still ends where I said that it would.
 7. On a round trip, no way back leaves out more than half of the trip.
+8. `undo` puts me back exactly as I was before the sign that it takes back.
 
 ## Other rules
 - A string gets one repair for every three numbers, rounded down, or one more if all its repairs are skips.
@@ -29,6 +29,7 @@
 - A junction on the route counts once for each time that the route passes it, and as a wrong turn too only if a way back couldn't rejoin there. One off the route that both searches find counts once, unless the second has the rider leave the route beyond where the first could rejoin it. Then each point where they may have left is listed.
 - A way back rejoins where the rider left the route, or up to three junctions past where they'd have been by now, but never past a point where the route revisits a junction. It goes to the nearest of those, unless a way that's at most twice as long leaves less to ride, and doesn't touch the route ahead before it rejoins.
 - A round trip is a confirmed route that ends at the very junction where it began. On one, a way back also leaves out at most half of the confirmed distance, measured along the route from where the rider left it, or from where their earlier way back was to rejoin it. That limit counts too in deciding whether they're asked where they are.
+- Each `undo` takes back one more of the last ten signs, and a `yes` forgets them all. A sign that needed a `pick` counts once. One that changes nothing doesn't count: a repeat that leaves the rider where they were, a refused sign, or one whose question was dropped.
 - Signs and `undo` are refused while a question is open. A new string replaces the question, and a refused line leaves it open.
 - A connection that begins as a browser's does, with HTTP, TLS or STUN, is closed, so that a web page can't send commands.
 - A rider's bad line never closes the connection. Silence does, after 6 hours on a ride and 15 minutes otherwise, or 2 minutes partway through a line.

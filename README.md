@@ -42,7 +42,7 @@ Connect with any line client, such as `nc 127.0.0.1 7000`. Here `>` marks what t
 | `no` | Drop the question |
 | `at 34`, or `34` | Report the sign in front of you |
 | `next` | Repeat the next three numbers |
-| `undo` | Take back the last sign |
+| `undo` | Take back the last sign, and then the one before it, up to ten |
 | `where 12` | List the junctions that have a number |
 | `help`, `quit` | List the commands, or leave |
 
@@ -70,6 +70,7 @@ The proofs cover each request that gets an answer. They don't rule out a panic, 
 - **Confirming.** Only `yes` starts a ride, or changes its confirmed route or where it ends. It's accepted exactly when a route is on offer, and the ride is then that route. Signs and `undo` are refused while a question is open.
 - **Signs.** After a sign, the ride goes on from a junction that shows that number, and from the one that the rider picked if they were asked. A rider who kept to the route is put where they are, or can pick that, unless the sign has the number last reported or one of the next three. Which junction such a sign means, and where a rider who strayed is and left the route, are only tested.
 - **Ways back.** A way back rejoins the confirmed route where the rider is taken to have left, or up to three junctions past where they'd have been, and the ride then follows that route to the end. It never rejoins past a point where the route ahead revisits a junction. On a round trip, the stretch of the ride that it leaves out is at most half of the confirmed distance. This rests on a check at run time too. Finding a way back whenever there is one, and asking before an unexpected sign skips more than that half, are only tested.
+- **Undo.** The ride is kept as it was before each of the last ten signs that changed it, until a `yes`. Each `undo` gives back the latest of those exactly, and is refused when none is left. That a repeated sign changes nothing is only tested.
 
 ## What's checked at run time
 The searches for shortest ways aren't proved. On every call, each way is checked to begin and end where it should, and each route to follow open paths. The proof is that no answer can skip those checks.

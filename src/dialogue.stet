@@ -9,6 +9,8 @@ import ./request { Request }
 import ./ride { Position, Ride }
 import ./route { Route }
 
+const max_undos = 10
+
 // What the rider was last asked, and hasn't answered yet.
 type Question =
   | which_fit(scribble: Scribble, options: List<Fit>)
@@ -19,15 +21,15 @@ pub type Dialogue {
   pub readonly network: Frozen<Network>,
   question: Question? = none,
   ride: Ride? = none,
-  ride_before_sign: Ride? = none,  // for undo
+  rides_before_signs: List<Ride> = [],  // for undo, oldest first
 }
-  claim @ride_before_sign is none or finish_of(@ride_before_sign) == finish_of(@ride)
-  claim @ride_before_sign is none or identical(confirmed_in(@ride_before_sign), confirmed_in(@ride))
+  claim @rides_before_signs.size <= max_undos
+  claim every earlier in @rides_before_signs { @ride is some(ride) and is_same_trip(earlier, ride) }
 
   // A route's own claims are about the network that it holds, and that's always this one.
   claim if @question is some(:confirm(offered)) { offered.is_on(@network) }
   claim if @ride is some(ride) { ride.ahead.is_on(@network) }
-  claim if @ride_before_sign is some(ride) { ride.ahead.is_on(@network) }
+  claim every ride in @rides_before_signs { ride.ahead.is_on(@network) }
 
   // A question about where the rider is never outlives the ride that it's about.
   claim if @question is some(:which_position(options)) {
@@ -40,9 +42,8 @@ spec fn confirmed_in(ride: Ride?) -> Route? {
   if ride is some(begun) { begun.confirmed } else { none }
 }
 
-// The rides that undo can go back to, oldest first.
-spec fn Dialogue.undoable(self) -> [Ride] {
-  if @ride_before_sign is some(ride) { [ride] } else { [] }
+spec fn is_same_trip(a: Ride, b: Ride) -> Bool {
+  finish_of(a) == finish_of(b) and identical(a.confirmed, b.confirmed)
 }
 
 spec fn picked_fit(request: Request, question: Question?) -> Fit? {
@@ -135,23 +136,23 @@ pub fn Dialogue.respond(edit self, request: Request) -> Text {
   }
 
   // Each sign that changes the ride keeps the one before it, up to ten, and a yes forgets them.
-  claim if request is :yes and succeeds { @undoable().is_empty() }
+  claim if request is :yes and succeeds { @rides_before_signs.is_empty() }
   claim if request is not :yes | :undo {
     if @ride?.ahead.junctions == (old @ride)?.ahead.junctions {
-      identical(@ride, old @ride) and identical(@undoable(), (old self).undoable())
+      identical(@ride, old @ride) and identical(@rides_before_signs, old @rides_before_signs)
     } else {
       old @ride is some(before)
-        and identical(@undoable(), (old self).undoable().last_items(9) + [before])
+        and identical(@rides_before_signs, (old @rides_before_signs).last_items(9) + [before])
     }
   }
 
   // Undo goes back to the latest of those, exactly as it was, and keeps the rest.
   claim if request is :undo and old @question is none {
-    if (old self).undoable().last() is some(before) {
+    if (old @rides_before_signs).last() is some(before) {
       succeeds
         and @ride is some(ride)
         and identical(ride, before)
-        and identical(@undoable() + [before], (old self).undoable())
+        and identical(@rides_before_signs + [before], old @rides_before_signs)
         and result == reply.progress(before)
     } else {
       fails :nothing_to_undo
@@ -238,6 +239,7 @@ fn Dialogue.offer(edit self, whole: Fit) -> Text {
 
 fn Dialogue.confirm(edit self) -> Text {
   some(:confirm(proposed)) = @question else fail Refusal.not_asked
+  @rides_before_signs.clear()
   @continue_on(Ride(proposed.route))
 }
 
@@ -259,22 +261,25 @@ fn Dialogue.move_to(edit self, position: Position) -> Text {
 
   ride = @ride else panic("a position comes from a ride")
   moved = ride.moved_to(position) else fail Refusal.no_way_back
-  @continue_on(moved, before_sign: ride)
+
+  // A repeat that leaves the rider where they were mustn't use up an undo.
+  if moved.ahead.junctions == ride.ahead.junctions { return @continue_on(ride) }
+  @rides_before_signs.push(ride)
+  if @rides_before_signs.size > max_undos { _ = @rides_before_signs.remove(0) }
+  @continue_on(moved)
 }
 
 fn Dialogue.undo(edit self) -> Text {
   if @question is not none { fail Refusal.answer_first }
-  @continue_on(@ride_before_sign else fail Refusal.nothing_to_undo)
+  earlier = @rides_before_signs.pop() else fail Refusal.nothing_to_undo
+  @continue_on(earlier)
 }
 
-fn Dialogue.continue_on(edit self, ride: Ride, before_sign: Ride? = none) -> Text {
-  proved require before_sign is none or finish_of(before_sign) == finish_of(ride)
-  proved require before_sign is none or identical(confirmed_in(before_sign), confirmed_in(ride))
+fn Dialogue.continue_on(edit self, ride: Ride) -> Text {
+  proved require every earlier in @rides_before_signs { is_same_trip(earlier, ride) }
   proved require ride.ahead.is_on(@network)
-  proved require if before_sign is some(earlier) { earlier.ahead.is_on(@network) }
 
   @ride = ride
-  @ride_before_sign = before_sign
   @question = none
   reply.progress(ride)
 }

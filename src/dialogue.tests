@@ -284,9 +284,10 @@ test "a sign that can't be placed, or has no way back, leaves the ride as it was
   expect rider.say("next") == before
 }
 
-test "a mistyped sign can be taken back, once" {
+test "a mistyped sign can be taken back, and then the one before it" {
   var rider = after(["12 34 56 78 90", "yes", "34", "64"])
   expect rider.say("undo").ends_with("NEXT 56 78 90 (9050 m to the finish)")
+  expect rider.say("undo").ends_with("NEXT 34 56 78 (11950 m to the finish)")
   expect rider.say("undo").starts_with("ERR nothing_to_undo ")
 }
 
@@ -326,7 +327,7 @@ test "undo doesn't bring back an earlier route" {
 // A rider with a sign to take back, who has been asked each kind of question.
 fn asked_on_a_ride() -> Dialogue {
   rider = after(["35 56 57 79", "yes", "56", each("12 34 56", "79 12 34", "77")])
-  expect rider.question is not none and rider.ride_before_sign is not none
+  expect rider.question is not none and not rider.rides_before_signs.is_empty()
   rider
 }
 
@@ -357,7 +358,7 @@ test "a line that's refused, or only looks something up, leaves the question ope
     expect rider.say(line).lines().last()?.starts_with(ending) == true
     expect rider.question == asked.question
     expect is_same(rider.ride, asked.ride)
-      and is_same(rider.ride_before_sign, asked.ride_before_sign)
+    expect rider.rides_before_signs is [kept] and is_same(kept, asked.rides_before_signs[0])
   }
 }
 
@@ -466,9 +467,16 @@ test "however long a ride has been, undo goes back through it as the model does"
   for _ in 0..200 {
     world = small_world.draw_untied(edit rng)
     var rider = Dialogue(world), model = Model(world), said = ""
-    for _ in 0..rng.below(100) {
-      line = draw_line(edit rng, said)
-      if line != "yes" or not rider.is_riding() { said = rider.say_with(edit model, line) }
+    for _ in 0..50 {
+      if rider.ride is none { said = rider.say_with(edit model, draw_line(edit rng, said)) }
+    }
+
+    for _ in 0..rng.below(30) {
+      sign = world.junctions[rng.below(world.junctions.size)].number
+      said = rider.say_with(edit model, if rng.below(8) == 0 { "undo" } else { "{sign}" })
+      if said.contains("CHOOSE") {
+        _ = rider.say_with(edit model, ["pick 1", "pick 2", "no"][rng.below(3)])
+      }
     }
 
     _ = rider.say_with(edit model, "no")
