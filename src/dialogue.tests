@@ -122,6 +122,12 @@ test "nothing is offered for a string that doesn't fit, or that a closure blocks
   expect rider.say("yes").starts_with("ERR not_asked ")
 }
 
+test "a path may be given twice, and one of another length may be closed" {
+  file = "area A\njunction a 1 Brug\njunction b 2 Molen\npath a b 500\n"
+  var rider = Dialogue(sample.parse(file + each("path b a 500", "path b a 450 closed")))
+  expect rider.say("1 2").contains("\ndistance 500 m = 500\n")
+}
+
 test "nothing fits an empty network" {
   var rider = Dialogue(sample.parse(""))
   expect rider.say("12 34").starts_with("ERR no_fit ")

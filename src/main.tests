@@ -139,6 +139,25 @@ test "the server doesn't start on a bad network" {
   })
 }
 
+// What the server says as it refuses to start on a network.
+fn complaint_about(network: Str) -> Text {
+  var complaint = ""
+  scenarios.run(main, autostart: false, files: [("bad.txt", network.bytes)], () => {
+    ended = run_command("--listen 127.0.0.1:8090 --network bad.txt")
+    expect ended.exit_code == 1
+    complaint = ended.stderr
+  })
+
+  complaint
+}
+
+const two_junctions = "area A\njunction a 1 Brug\njunction b 2 Molen\n"
+
+test "the server doesn't start if a path is both open and closed" {
+  complaint = complaint_about(two_junctions + "path a b 500\npath b a 500 closed\n")
+  expect complaint.contains("line 5 of the network: ") and complaint.contains("line 4 ")
+}
+
 test "the server doesn't start on a port that's taken" {
   with_server(() => {
     expect run_command("--listen 127.0.0.1:8090 --network network.txt").exit_code == 1
