@@ -27,6 +27,13 @@ type Draft {
 }
 
 pub fn parse(text: Str) -> Network {
+  // A route's links are all open paths, so this keeps every route off the closed ones.
+  claim if succeeds {
+    every path in result.paths {
+      path.is_open or not result.has_open_path(path.a, path.b, path.metres)
+    }
+  }
+
   var draft = Draft {}
   for index, line in text.trim_prefix("\u{feff}").lines() {
     if line.is_blank() or line.trim_start().starts_with("#") { continue }

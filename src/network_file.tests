@@ -1,3 +1,5 @@
+import random
+
 const two_junctions = "area Het Gooi\njunction a 01 Oude Haven\njunction b 1 Brug\n"
 
 test "a file may have a byte-order mark, comments, blank lines and CR LF" {
@@ -40,4 +42,46 @@ test "a bad line is refused, with its number and the reason" {
 fn refusal(text: Str) -> BadLine? {
   _ = parse(text) catch bad_line { return bad_line }
   none
+}
+
+// ## Files that repeat themselves
+
+// `lines` follow the three of `two_junctions`. The file has to be refused at the first that clashes
+// with an earlier one, and accepted if none does. Returns whether it was accepted.
+fn expect_first_clash(lines: [Text], clash: fn(Size, Size) -> Bool) -> Bool {
+  found = refusal(two_junctions + lines.join("\n"))
+  for later in 0..lines.size {
+    for earlier in 0..later {
+      if not clash(earlier, later) { continue }
+      bad_line = found else panic("a file that contradicts itself was accepted")
+      expect bad_line.line_number == later + 4 and "{bad_line}".contains("line {earlier + 4} ")
+      return false
+    }
+  }
+
+  expect found is none
+  true
+}
+
+test "a file is refused exactly when it has one path both open and closed" {
+  var rng = random.new(10), accepted = 0
+  for _ in 0..1000 {
+    paths = List.filled_by(rng.below(6), _ => (rng.below(3), 1 + rng.below(2), rng.below(2) == 0))
+    var lines: List<Text> = ["junction c 3 Dam"]
+    for (side, metres, is_closed) in paths {
+      ends = [["a b", "b a"], ["b c", "c b"], ["c a", "a c"]][side][rng.below(2)]
+      lines.push(
+        "path {ends} {metres.zero_pad(rng.below(3))}{if is_closed { " closed" } else { "" }}"
+      )
+    }
+
+    is_accepted = expect_first_clash(lines, (earlier, later) => {
+      (side, metres, is_closed) = paths.get(earlier - 1) else return false
+      paths[later - 1] == (side, metres, not is_closed)
+    })
+
+    if is_accepted { accepted += 1 }
+  }
+
+  expect 200 < accepted < 800
 }
