@@ -7,7 +7,7 @@
 - **Should an expected number always be believed?** It is, so a rider at another junction with that number is misplaced with no question. On the sample's `12 35 57 79 12`, one who reports nothing until Doorn is put back in Utrecht. Asking instead would interrupt ordinary rides.
 - **Should a lost rider be able to say where they are?** They can only pick among the near junctions with that number, and theirs may not be one. They're also taken to have left the route where they were last seen or where it's nearest, and the file's order settles a tie. So between the arms of a horseshoe, they may be sent back to the one they've ridden. Listing more would make the questions longer.
 - **Should a doubled number be dropped?** The spec names only skipped and mistyped ones, so `12 34 34 56 78` becomes a ride out from 34 and back.
-- **Should the file be refused if it repeats itself?** It isn't. Two junctions with the same number, name and area give options that read alike. A second `path` line is a second path, so adding a `closed` copy of a line doesn't close the first.
+- **Should the file be refused if it repeats itself?** It isn't. Two junctions with the same number, name and area give options that read alike.
 
 ## Rules that must always hold
 1. I'm never sent between two junctions that no open path joins, on my route or on a way back to it.
@@ -18,6 +18,7 @@
 6. However lost I get, my ride still ends where I said that it would.
 7. On a round trip, no way back leaves out more than half of the trip.
 8. `undo` puts me back exactly as I was before the sign that it takes back.
+9. I'm never sent along a path that the file says is closed.
 
 ## Other rules
 - A string gets one repair for every three numbers, rounded down, or one more if all its repairs are skips.

@@ -1,22 +1,48 @@
 // Reads a network from the text that README.md describes.
 import ./network { CyclePath, Junction, JunctionId, Metres, Network, parse_number }
 
-pub table Problem  | message: Str {
-  unknown_line     | "expected `area NAME`, `junction ID NUMBER NAME` or `path ID ID METRES [closed]`"
-  unprintable      | "a name can't have a control character"
-  no_area          | "an `area` line has to come before the first junction"
-  bad_number       | "a junction's number is from 0 to 999"
-  repeated_id      | "another junction has this id"
-  unknown_junction | "no junction above this line has that id"
-  same_ends        | "a path has to join two different junctions"
-  bad_length       | "a path's length is from 1 to 1000000 whole metres"
+pub type Problem =
+  | unknown_line
+  | unprintable
+  | no_area
+  | bad_number
+  | repeated_id
+  | unknown_junction
+  | same_ends
+  | bad_length
+  | open_and_closed(earlier_line: Int)
+
+fn Problem.message(self) -> Text {
+  match self {
+    :unknown_line =>
+      "expected `area NAME`, `junction ID NUMBER NAME` or `path ID ID METRES [closed]`"
+    :unprintable => "a name can't have a control character"
+    :no_area => "an `area` line has to come before the first junction"
+    :bad_number => "a junction's number is from 0 to 999"
+    :repeated_id => "another junction has this id"
+    :unknown_junction => "no junction above this line has that id"
+    :same_ends => "a path has to join two different junctions"
+    :bad_length => "a path's length is from 1 to 1000000 whole metres"
+    :open_and_closed(earlier_line) =>
+      "line {earlier_line} has the same path, and only one of the two is closed; "
+        + "remove the line that's wrong, or make them agree"
+  }
 }
 
 pub data BadLine { line_number: Int, problem: Problem }
 
 pub BadLine is Shown {
-  fn text(self) -> LogLine { "line {@line_number} of the network: {@problem.message}" }
+  fn text(self) -> LogLine { "line {@line_number} of the network: {@problem.message()}" }
 }
+
+// Lines with the same ends, in either order, and the same length are about the same path.
+data PathKey { low: JunctionId, high: JunctionId, metres: Metres }
+
+fn key_of(path: CyclePath) -> PathKey {
+  PathKey { low: min(path.a, path.b), high: max(path.a, path.b), metres: path.metres }
+}
+
+data PathLine { line_number: Int, is_open: Bool }
 
 // What the lines so far have said.
 type Draft {
@@ -24,7 +50,9 @@ type Draft {
   ids: Map<Text, JunctionId> = Map(),
   junctions: List<Junction> = [],
   paths: List<CyclePath> = [],
+  first_path_lines: Map<PathKey, PathLine> = Map(),
 }
+  claim every path in @paths { @first_path_lines.get(key_of(path))?.is_open == path.is_open }
 
 pub fn parse(text: Str) -> Network {
   // A route's links are all open paths, so this keeps every route off the closed ones.
@@ -37,19 +65,20 @@ pub fn parse(text: Str) -> Network {
   var draft = Draft {}
   for index, line in text.trim_prefix("\u{feff}").lines() {
     if line.is_blank() or line.trim_start().starts_with("#") { continue }
-    draft.add_line(line) catch problem { fail BadLine { line_number: index + 1, problem } }
+    line_number = index + 1
+    draft.add_line(line, line_number) catch problem { fail BadLine { line_number, problem } }
   }
 
   Network(draft.junctions, draft.paths)
 }
 
-fn Draft.add_line(edit self, line: Str) {
+fn Draft.add_line(edit self, line: Str, line_number: Int) {
   words = line.words().list()
   match words {
     ["area", _, ..] => @area = parse_name(words[1..])
     ["junction", id, number, _, ..] => @add_junction(id, number, parse_name(words[3..]))
-    ["path", a, b, metres] => @add_path(a, b, metres, is_open: true)
-    ["path", a, b, metres, "closed"] => @add_path(a, b, metres, is_open: false)
+    ["path", a, b, metres] => @add_path(a, b, metres, is_open: true, line_number)
+    ["path", a, b, metres, "closed"] => @add_path(a, b, metres, is_open: false, line_number)
     else => fail Problem.unknown_line
   }
 }
@@ -69,12 +98,15 @@ fn Draft.add_junction(edit self, id: Str, number_word: Str, name: Str) {
   @junctions.push(Junction { number, name, area })
 }
 
-fn Draft.add_path(edit self, a_id: Str, b_id: Str, length: Str, is_open: Bool) {
+fn Draft.add_path(edit self, a_id: Str, b_id: Str, length: Str, is_open: Bool, line_number: Int) {
   a = @ids.get(a_id) else fail Problem.unknown_junction
   b = @ids.get(b_id) else fail Problem.unknown_junction
   if a == b { fail Problem.same_ends }
   metres = parse_metres(length) else fail Problem.bad_length
-  @paths.push(CyclePath { a, b, metres, is_open })
+  path = CyclePath { a, b, metres, is_open }
+  first = @first_path_lines.get_or_insert(key_of(path), PathLine { line_number, is_open })
+  if first.is_open != is_open { fail Problem.open_and_closed(first.line_number) }
+  @paths.push(path)
 }
 
 fn parse_metres(word: Str) -> Metres? { Metres.of(try word.parse_digits(10)) }
