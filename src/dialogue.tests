@@ -128,6 +128,15 @@ test "a path may be given twice, and one of another length may be closed" {
   expect rider.say("1 2").contains("\ndistance 500 m = 500\n")
 }
 
+test "junctions with one number may differ in just their name, or just their area" {
+  (lines, printed) = each(
+    ("junction c 2 Molen Oost", "2 Molen Oost (A)"),
+    ("area B\njunction c 02 Molen", "2 Molen (B)"),
+  )
+  var rider = Dialogue(sample.parse("area A\njunction a 1 Brug\njunction b 2 Molen\n{lines}"))
+  expect rider.say("where 2") == "place 2 Molen (A)\nplace {printed}\nOK"
+}
+
 test "nothing fits an empty network" {
   var rider = Dialogue(sample.parse(""))
   expect rider.say("12 34").starts_with("ERR no_fit ")

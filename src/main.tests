@@ -158,6 +158,11 @@ test "the server doesn't start if a path is both open and closed" {
   expect complaint.contains("line 5 of the network: ") and complaint.contains("line 4 ")
 }
 
+test "the server doesn't start if two junctions would read alike" {
+  complaint = complaint_about(two_junctions + "junction c 02 Molen\n")
+  expect complaint.contains("line 4 of the network: ") and complaint.contains("line 3 ")
+}
+
 test "the server doesn't start on a port that's taken" {
   with_server(() => {
     expect run_command("--listen 127.0.0.1:8090 --network network.txt").exit_code == 1
