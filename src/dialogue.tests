@@ -9,6 +9,10 @@ fn Dialogue.say(edit self, line: Str) -> Text {
   // A client reads up to the first line that begins in capitals.
   lines = said.lines()
   expect said.ends_with("\n") and lines.find_where(each => each[0] is 'A'..='Z') == lines.size - 1
+
+  // No two options read alike.
+  options = lines.filter(each => each.starts_with("pick ")).map(each => each.cut(':').1)
+  expect Set.of(options).size == options.size
   said.trim_suffix("\n")
 }
 

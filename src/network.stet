@@ -8,6 +8,9 @@ pub type JunctionId = index of Network.junctions
 
 pub data Junction { number: Number, name: Text, area: Text }
 
+// All that a rider is told of a junction.
+pub fn Junction.label(self) -> Text { "{@number} {@name} ({@area})" }
+
 // A path can be ridden both ways, if it's open.
 pub data CyclePath { a: JunctionId, b: JunctionId, metres: Metres, is_open: Bool }
 

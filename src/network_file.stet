@@ -62,6 +62,13 @@ pub fn parse(text: Str) -> Network {
     }
   }
 
+  // A rider can tell any two junctions apart.
+  claim if succeeds {
+    every later, junction in result.junctions {
+      every earlier in 0..later { result.junctions[earlier].label() != junction.label() }
+    }
+  }
+
   var draft = Draft {}
   for index, line in text.trim_prefix("\u{feff}").lines() {
     if line.is_blank() or line.trim_start().starts_with("#") { continue }

@@ -85,3 +85,36 @@ test "a file is refused exactly when it has one path both open and closed" {
 
   expect 200 < accepted < 800
 }
+
+test "a file is refused exactly when two of its junctions would read alike" {
+  // Each is a way to write something in the file, and what a rider then sees.
+  numbers = [("2", "2"), ("02", "2"), ("20", "20")]
+  names = [
+    ("De Molen", "De Molen"),
+    ("De \t Molen ", "De Molen"),
+    ("de molen", "de molen"),
+    ("De Molen (A)", "De Molen (A)"),
+    ("Café", "Café"),
+    ("Cafe\u{301}", "Café"),
+  ]
+  areas = ["A", "B", "A) (B"]
+
+  var rng = random.new(11), accepted = 0
+  for _ in 0..2000 {
+    var lines = List<Text>(), seen = List<Text?>()
+    for id in 0..rng.below(10) {
+      (number, name, area) = (numbers[rng.below(3)], names[rng.below(6)], areas[rng.below(3)])
+      lines.append(["area {area}", "junction {id} {number.0} {name.0}"])
+      seen.append([none, "{number.1} {name.1} ({area})"])
+    }
+
+    if expect_first_clash(
+      lines,
+      (earlier, later) => seen[later] is not none and seen[later] == seen[earlier],
+    ) {
+      accepted += 1
+    }
+  }
+
+  expect 400 < accepted < 1600
+}

@@ -163,7 +163,4 @@ fn numbers(network: Network, ids: [JunctionId]) -> Text {
   ids.map(id => "{network.number_of(id)}").join(" ")
 }
 
-fn place(network: Network, id: JunctionId) -> Text {
-  junction = network.junctions[id]
-  "{junction.number} {junction.name} ({junction.area})"
-}
+fn place(network: Network, id: JunctionId) -> Text { network.junctions[id].label() }
