@@ -7,7 +7,6 @@
 - **Should an expected number always be believed?** It is, so a rider at another junction with that number is misplaced with no question. On the sample's `12 35 57 79 12`, one who reports nothing until Doorn is put back in Utrecht. Asking instead would interrupt ordinary rides.
 - **Should a lost rider be able to say where they are?** They can only pick among the near junctions with that number, and theirs may not be one. They're also taken to have left the route where they were last seen or where it's nearest, and the file's order settles a tie. So between the arms of a horseshoe, they may be sent back to the one they've ridden. Listing more would make the questions longer.
 - **Should a doubled number be dropped?** The spec names only skipped and mistyped ones, so `12 34 34 56 78` becomes a ride out from 34 and back.
-- **Should the file be refused if it repeats itself?** It isn't. Two junctions with the same number, name and area give options that read alike.
 
 ## Rules that must always hold
 1. I'm never sent between two junctions that no open path joins, on my route or on a way back to it.
@@ -32,5 +31,6 @@
 - A round trip is a confirmed route that ends at the very junction where it began. On one, a way back also leaves out at most half of the confirmed distance, measured along the route from where the rider left it, or from where their earlier way back was to rejoin it. That limit counts too in deciding whether they're asked where they are.
 - Each `undo` takes back one more of the last ten signs, and a `yes` forgets them all. A sign that needed a `pick` counts once. One that changes nothing doesn't count: a repeat that leaves the rider where they were, a refused sign, or one whose question was dropped.
 - Signs and `undo` are refused while a question is open. A new string replaces the question, and a refused line leaves it open.
+- Junctions read alike if all that's printed for them is the same, however the file writes it. So leading zeros, runs of spaces, and whether an accented letter is one character or two don't tell them apart, but capitals do.
 - A connection that begins as a browser's does, with HTTP, TLS or STUN, is closed, so that a web page can't send commands.
 - A rider's bad line never closes the connection. Silence does, after 6 hours on a ride and 15 minutes otherwise, or 2 minutes partway through a line.

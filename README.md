@@ -58,7 +58,7 @@ A request is one line of UTF-8, of up to 2,048 bytes. A reply ends with the one 
 
 A junction has a unique id, a number from 0 to 999 and a name, and is in the area above it. A path joins two earlier junctions, both ways, and is from 1 to 1,000,000 whole metres long. A bad line stops the server from starting.
 
-Two `path` lines with the same ends, in either order, and the same length are the same path, and have to agree on whether it's closed. So to close a path, add `closed` to its own line. If they disagree, the later line is bad, and the message names the earlier one.
+Two `path` lines with the same ends, in either order, and the same length are the same path, and have to agree on whether it's closed. So to close a path, add `closed` to its own line. No two junctions may be printed with the same number, name and area. In both cases the later line is the bad one, and the message names the earlier.
 
 With 10,000 junctions, a usual string takes a millisecond or two to fit, and the longest about 20 to 50 ms.
 
@@ -68,6 +68,7 @@ The proofs cover each request that gets an answer. They don't rule out a panic, 
 - **Open paths.** In every route that's offered or ridden, detours and ways back included, each junction is joined to the next by an open path of the loaded network, and that link has that path's length. This rests on a check at run time. No closed path of that network has those ends and that length. Reading the file into that network, and printing a route's numbers, are only tested.
 - **Distance.** The total that's printed for an offer, or for a ride in `NEXT`, is exactly the sum of that route's links. That `NEXT` is about the rider's current ride is only tested.
 - **Ties.** When the search finds several fits, the rider is asked, and each is listed. A fit is offered only if the rider picked it or the search found no other, and picking a whole fit offers it unless it's found to be blocked. That the search finds every tie, and where an option with `...` leads, are only tested.
+- **Names.** No two junctions of the loaded network are printed alike. That a good file is accepted, and which lines a refusal names, are only tested.
 - **Changes.** Undoing a whole fit's repairs gives back the numbers that were searched for. The route on offer is that fit, with a detour for exactly those steps that have no open path. The offer lists every repair and detour, in words that are only tested.
 - **Confirming.** Only `yes` starts a ride, or changes its confirmed route or where it ends. It's accepted exactly when a route is on offer, and the ride is then that route. Signs and `undo` are refused while a question is open.
 - **Signs.** After a sign, the ride goes on from a junction that shows that number, and from the one that the rider picked if they were asked. A rider who kept to the route is put where they are, or can pick that, unless the sign has the number last reported or one of the next three. Which junction such a sign means, and where a rider who strayed is and left the route, are only tested.

@@ -75,7 +75,7 @@ test "ties are given one fork at a time" {
 fn row(area: Str, numbers: [Int]) -> Text {
   var text = "area {area}\n"
   for i, number in numbers {
-    text.add("junction {area}{i} {number} J\n")
+    text.add("junction {area}{i} {number} J{i}\n")
     if i > 0 { text.add("path {area}{i - 1} {area}{i} 100\n") }
   }
 

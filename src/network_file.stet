@@ -1,4 +1,5 @@
 // Reads a network from the text that README.md describes.
+import unicode
 import ./network { CyclePath, Junction, JunctionId, Metres, Network, parse_number }
 
 pub type Problem =
@@ -11,6 +12,7 @@ pub type Problem =
   | same_ends
   | bad_length
   | open_and_closed(earlier_line: Int)
+  | reads_alike(earlier_line: Int)
 
 fn Problem.message(self) -> Text {
   match self {
@@ -26,6 +28,9 @@ fn Problem.message(self) -> Text {
     :open_and_closed(earlier_line) =>
       "line {earlier_line} has the same path, and only one of the two is closed; "
         + "remove the line that's wrong, or make them agree"
+    :reads_alike(earlier_line) =>
+      "line {earlier_line} has a junction with the same number, name and area; "
+        + "rename one of them, so that riders can tell them apart"
   }
 }
 
@@ -38,11 +43,14 @@ pub BadLine is Shown {
 // Lines with the same ends, in either order, and the same length are about the same path.
 data PathKey { low: JunctionId, high: JunctionId, metres: Metres }
 
-fn key_of(path: CyclePath) -> PathKey {
+fn path_key(path: CyclePath) -> PathKey {
   PathKey { low: min(path.a, path.b), high: max(path.a, path.b), metres: path.metres }
 }
 
 data PathLine { line_number: Int, is_open: Bool }
+
+// An accented letter looks the same whether it's written as one character or two.
+fn junction_key(junction: Junction) -> Text { unicode.nfc(junction.label()) }
 
 // What the lines so far have said.
 type Draft {
@@ -50,9 +58,17 @@ type Draft {
   ids: Map<Text, JunctionId> = Map(),
   junctions: List<Junction> = [],
   paths: List<CyclePath> = [],
+  junction_lines: Map<Text, Int> = Map(),
   first_path_lines: Map<PathKey, PathLine> = Map(),
 }
-  claim every path in @paths { @first_path_lines.get(key_of(path))?.is_open == path.is_open }
+  claim every junction in @junctions { @junction_lines.has(junction_key(junction)) }
+  claim every later, junction in @junctions {
+    every earlier in 0..later { @junctions[earlier].label() != junction.label() }
+  }
+
+  claim every path in @paths {
+    @first_path_lines.get(path_key(path))?.is_open == path.is_open
+  }
 
 pub fn parse(text: Str) -> Network {
   // A route's links are all open paths, so this keeps every route off the closed ones.
@@ -83,7 +99,8 @@ fn Draft.add_line(edit self, line: Str, line_number: Int) {
   words = line.words().list()
   match words {
     ["area", _, ..] => @area = parse_name(words[1..])
-    ["junction", id, number, _, ..] => @add_junction(id, number, parse_name(words[3..]))
+    ["junction", id, number, _, ..] =>
+      @add_junction(id, number, parse_name(words[3..]), line_number)
     ["path", a, b, metres] => @add_path(a, b, metres, is_open: true, line_number)
     ["path", a, b, metres, "closed"] => @add_path(a, b, metres, is_open: false, line_number)
     else => fail Problem.unknown_line
@@ -97,12 +114,16 @@ fn parse_name(words: [Str]) -> Text {
   name
 }
 
-fn Draft.add_junction(edit self, id: Str, number_word: Str, name: Str) {
+fn Draft.add_junction(edit self, id: Str, number_word: Str, name: Str, line_number: Int) {
   area = @area else fail Problem.no_area
   number = parse_number(number_word) else fail Problem.bad_number
   if @ids.has(id) { fail Problem.repeated_id }
+  junction = Junction { number, name, area }
+  key = junction_key(junction)
+  if @junction_lines.get(key) is some(earlier_line) { fail Problem.reads_alike(earlier_line) }
+  @junction_lines[key] = line_number
   @ids[id] = JunctionId(@junctions.size)
-  @junctions.push(Junction { number, name, area })
+  @junctions.push(junction)
 }
 
 fn Draft.add_path(edit self, a_id: Str, b_id: Str, length: Str, is_open: Bool, line_number: Int) {
@@ -111,7 +132,7 @@ fn Draft.add_path(edit self, a_id: Str, b_id: Str, length: Str, is_open: Bool, l
   if a == b { fail Problem.same_ends }
   metres = parse_metres(length) else fail Problem.bad_length
   path = CyclePath { a, b, metres, is_open }
-  first = @first_path_lines.get_or_insert(key_of(path), PathLine { line_number, is_open })
+  first = @first_path_lines.get_or_insert(path_key(path), PathLine { line_number, is_open })
   if first.is_open != is_open { fail Problem.open_and_closed(first.line_number) }
   @paths.push(path)
 }
