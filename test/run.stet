@@ -84,6 +84,25 @@ fn expect_no_wait<E>(crowd: [net.Conn], longest: Str, ride: fn() fails E) {
   }
 }
 
+// Rides the start of a round trip, takes back ten signs, and then sets off the wrong way round.
+fn check_round_trip(rider: net.Conn, route: [Int]) {
+  links = route.size - 1
+  send(rider, spaced(route))
+  expect_reply(rider, "CONFIRM")
+  for ridden in 0..=10 {
+    send(rider, if ridden == 0 { "yes" } else { "{route[ridden]}" })
+    expect_reply(rider, "({(links - ridden) * link_metres} m ")
+  }
+
+  for ridden in reverse 0..10 {
+    send(rider, "undo")
+    expect_reply(rider, "({(links - ridden) * link_metres} m ")
+  }
+
+  send(rider, "{route[links - 1]}")
+  expect_reply(rider, "having left your route at {route[0]} with {links * link_metres} m to go")
+}
+
 fn main() {
   var rng = random.new(1)
   numbers = List.filled_by(side * side, _ => 1 + rng.below(99))
@@ -141,6 +160,7 @@ fn main() {
   expect_reply(riders[0], "CONFIRM")
 
   check_costly_lines(riders[0], spaced(scribble))
+  check_round_trip(riders[0], route[..side - 1] + route[side + 1..] + route[..1])
 
   // On Windows, :term is a kill.
   stopped = exec.stop(server, :term, 10s)
