@@ -1,12 +1,7 @@
 # Notes
 
 ## Open questions
-- **Do paths open and close while the server runs?** The spec speaks of a "supplied network", so it's a file that is read once, at the start. A new closure takes a restart, which ends every ride.
-- **Should a ride outlive its connection?** The spec has no accounts and saves nothing, so it doesn't. A rider who is cut off types the string again, and reports the sign in front of them.
-- **What is "equally well"?** Here it's as many skipped numbers and as many mistyped ones. Length and closures never break a tie, since they don't say which place the rider meant.
-- **Should an expected number always be believed?** It is, so a rider at another junction with that number is misplaced with no question. On the sample's `12 35 57 79 12`, one who reports nothing until Doorn is put back in Utrecht. Asking instead would interrupt ordinary rides.
-- **Should a lost rider be able to say where they are?** They can only pick among the near junctions with that number, and theirs may not be one. They're also taken to have left the route where they were last seen or where it's nearest, and the file's order settles a tie. So between the arms of a horseshoe, they may be sent back to the one they've ridden. Listing more would make the questions longer.
-- **Should a doubled number be dropped?** The spec names only skipped and mistyped ones, so `12 34 34 56 78` becomes a ride out from 34 and back.
+None.
 
 ## Rules that must always hold
 1. I'm never sent between two junctions that no open path joins, on my route or on a way back to it.
@@ -22,10 +17,12 @@
 ## Other rules
 - A string gets one repair for every three numbers, rounded down, or one more if all its repairs are skips.
 - The fewest repairs win, and then the fewest mistyped numbers. Any number may be a slip for any other, and none is ever dropped.
+- Fits are equally good if they have as many skipped numbers and as many mistyped ones. Length and closures never break a tie.
 - A repair may turn back the way that it came, since rides there and back do.
 - A string is fitted as if every path were open. Each closed one is then replaced by the shortest open way between its ends, and if there's none, the route is refused and the closure named.
-- A sign that's one of the next three numbers, or the one last reported, is believed at once. If it's more than one of those, the very next junction wins, then the last reported, then the nearer.
+- A sign that's one of the next three numbers, or the one last reported, is believed at once, on a round trip too. If it's more than one of those, the very next junction wins, then the last reported, then the nearer.
 - Any other sign is looked for twice: from where the rider was last seen, and from the whole route ahead. Each search finds the nearest junction with that number, and any up to twice as far, over closed paths too. If that gives several positions, the rider is asked.
+- Where two points of the route are exactly as near to a lost rider, the file's order settles which they're taken to have left at.
 - A junction on the route counts once for each time that the route passes it, and as a wrong turn too only if a way back couldn't rejoin there. One off the route that both searches find counts once, unless the second has the rider leave the route beyond where the first could rejoin it. Then each point where they may have left is listed.
 - A way back rejoins where the rider left the route, or up to three junctions past where they'd have been by now, but never past a point where the route revisits a junction. It goes to the nearest of those, unless a way that's at most twice as long leaves less to ride, and doesn't touch the route ahead before it rejoins.
 - A round trip is a confirmed route that ends at the very junction where it began. On one, a way back also leaves out at most half of the confirmed distance, measured along the route from where the rider left it, or from where their earlier way back was to rejoin it. That limit counts too in deciding whether they're asked where they are.

@@ -62,13 +62,20 @@ Two `path` lines with the same ends, in either order, and the same length are th
 
 With 10,000 junctions, a usual string takes a millisecond or two to fit, and the longest about 20 to 50 ms.
 
+## Limits
+- **An expected number is always believed.** A sign that's the last one reported, or one of the next three, gets no question, on a round trip too. So a rider at another junction with that number is misplaced. On the sample's `12 35 57 79 12`, one who reports nothing until Doorn is told that they're still in Utrecht.
+- **A lost rider picks only among the near junctions** with that number, and theirs may not be one. They're taken to have left the route where they were last seen or where it's nearest, so between the arms of a horseshoe they may be sent back to the one that they've ridden.
+- **The network is read once,** at the start. A new closure takes a restart, which ends every ride.
+
+If you're misplaced, the `at` line names a junction that you aren't at. Type `undo` if that sign moved you, or `no` if you're asked and no option is right. Then report the next sign that you come to. Or start afresh from where you are: type the numbers from there on, with `in` and the area if need be, and then `yes`.
+
 ## What's proved
 The proofs cover each request that gets an answer. They don't rule out a panic, which ends that rider's connection.
 
 - **Open paths.** In every route that's offered or ridden, detours and ways back included, each junction is joined to the next by an open path of the loaded network, and that link has that path's length. This rests on a check at run time. No closed path of that network has those ends and that length. Reading the file into that network, and printing a route's numbers, are only tested.
 - **Distance.** The total that's printed for an offer, or for a ride in `NEXT`, is exactly the sum of that route's links. That `NEXT` is about the rider's current ride is only tested.
 - **Ties.** When the search finds several fits, the rider is asked, and each is listed. A fit is offered only if the rider picked it or the search found no other, and picking a whole fit offers it unless it's found to be blocked. That the search finds every tie, and where an option with `...` leads, are only tested.
-- **Names.** No two junctions of the loaded network are printed alike. That a good file is accepted, and which lines a refusal names, are only tested.
+- **Names.** No two junctions of the loaded network have a number, name and area that print alike. That each option shows those, that a good file is accepted, and which lines a refusal names, are only tested.
 - **Changes.** Undoing a whole fit's repairs gives back the numbers that were searched for. The route on offer is that fit, with a detour for exactly those steps that have no open path. The offer lists every repair and detour, in words that are only tested.
 - **Confirming.** Only `yes` starts a ride, or changes its confirmed route or where it ends. It's accepted exactly when a route is on offer, and the ride is then that route. Signs and `undo` are refused while a question is open.
 - **Signs.** After a sign, the ride goes on from a junction that shows that number, and from the one that the rider picked if they were asked. A rider who kept to the route is put where they are, or can pick that, unless the sign has the number last reported or one of the next three. Which junction such a sign means, and where a rider who strayed is and left the route, are only tested.
@@ -81,7 +88,7 @@ The searches for shortest ways aren't proved. On every call, each way is checked
 ## What's only tested
 Three slow models are compared with the code, in small generated networks:
 - One tries every walk, to check that a string gets the fewest repairs, and that every equally good fit can be reached. The longest strings have examples instead.
-- One tries every way, to check where a sign places a rider, and which way back they get. No two ways in its networks are equally long, since no rule chooses between those.
+- One tries every way, to check where a sign places a rider, and which way back they get, on round trips too. No two ways in its networks are equally long, since no rule chooses between those.
 - One holds whole conversations, to check the replies word for word, that a detour is the shortest, when a route is blocked, and what `no` and `undo` do.
 
-Examples test reading the file and the commands, the line limit and each timeout, shutdown, and many riders at once. On 10,000 junctions, a script checks that an oddly filled line costs no more than twice the longest string, and that riding doesn't wait for other people's fits.
+Generated files test which repeated paths and junctions are refused. Examples test the rest of reading the file, the commands, the line limit and each timeout, shutdown, and many riders at once. On 10,000 junctions, a script checks that an oddly filled line costs no more than twice the longest string, and that riding doesn't wait for other people's fits.
