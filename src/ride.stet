@@ -187,6 +187,12 @@ pub fn Ride.rejoin_limit(self, links_strayed: Size) -> Size {
   furthest = min(@links_back + links_strayed + lookahead, @ahead.links.size)
   var limit = @links_back, metres_cut = 0, passed = Set.of([@ahead.junctions[@links_back]])
   while limit < furthest and passed.add(@ahead.junctions[limit + 1]) {
+    invariant metres_cut == @ahead.links[@links_back..limit].sum()
+    invariant has_no_loop(@ahead.junctions[@links_back..=limit])
+    invariant every id: JunctionId {
+      passed.has(id) == @ahead.junctions[@links_back..=limit].has(id)
+    }
+
     metres_cut += @ahead.links[limit]
     if @round_trip_metres is some(whole) and 2 * metres_cut > whole { break }
     limit += 1
