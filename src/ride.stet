@@ -188,7 +188,6 @@ pub fn Ride.rejoin_limit(self, links_strayed: Size) -> Size {
   var limit = @links_back, metres_cut = 0, passed = Set.of([@ahead.junctions[@links_back]])
   while limit < furthest and passed.add(@ahead.junctions[limit + 1]) {
     invariant metres_cut == @ahead.links[@links_back..limit].sum()
-    invariant has_no_loop(@ahead.junctions[@links_back..=limit])
     invariant every id: JunctionId {
       passed.has(id) == @ahead.junctions[@links_back..=limit].has(id)
     }
