@@ -55,6 +55,33 @@ test "every closure is named, each with its detour" {
     """
 }
 
+test "a detour doesn't double back, and names what it bypasses" {
+  var rider = after([])
+  expect rider.say("64 90 21") == """
+    route 64 21
+    from 64 't Goy (Kromme Rijn)
+    to 21 Cothen (Kromme Rijn)
+    closed 90 Werkhoven (Kromme Rijn) to 21 Cothen (Kromme Rijn)
+    detour 64 21
+    bypass 90 Werkhoven (Kromme Rijn)
+    distance 6100 m = 6100
+    CONFIRM Ride this route? Type yes or no.
+    """
+}
+
+test "a round trip is offered with all of its junctions" {
+  var rider = after([])
+  expect rider.say("64 90 21 64") == """
+    route 64 90 64 21 64
+    from 64 't Goy (Kromme Rijn)
+    to 64 't Goy (Kromme Rijn)
+    closed 90 Werkhoven (Kromme Rijn) to 21 Cothen (Kromme Rijn)
+    detour 90 64 21
+    distance 19000 m = 3400 + 3400 + 6100 + 6100
+    CONFIRM Ride this route? Type yes or no.
+    """
+}
+
 test "a string that fits two places can't be confirmed until one is picked" {
   var rider = after([])
   expect rider.say("12 34 56") == """
@@ -475,7 +502,7 @@ test "whatever a rider types, the reply is the model's, word for word" {
 
   for word in [
     "5:", "...,", "skipped", "typed", "detour", "blocked", "rejoin", "Where", "no_way_back",
-    "answer_first", "nothing_to_undo", "ARRIVED",
+    "answer_first", "nothing_to_undo", "ARRIVED", "bypass",
   ] {
     expect heard.has(word)
   }

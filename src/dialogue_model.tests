@@ -1,11 +1,12 @@
 // A model of the conversation and of its exact words, from README.md and NOTES.md. It takes the
 // fits from the real search, which has a model of its own in fit.tests.
+import ./detour_model { Leg, divert, walk_of }
 import ./fit { Fit, Scribble }
 import ./network { JunctionId, Network }
 import ./refusal { Refusal }
 import ./request { Request }
 import ./ride { Position }
-import ./riding_model { Trip, links_of, near_ways }
+import ./riding_model { Trip, links_of }
 
 type Asked =
   | nothing
@@ -78,25 +79,21 @@ fn Model.search(edit self, scribble: Scribble, begun: [JunctionId]) -> Text {
 }
 
 fn Model.offer(edit self, whole: Fit) -> Text {
-  var walk = List<JunctionId>(), repairs = "", detours = ""
+  var repairs = ""
   for visit in whole.visits {
     to = visit.junction
     if visit.origin is :skipped { repairs.add("repair you skipped {@name(to)}\n") }
     if visit.origin is :mistyped_as(typed) {
       repairs.add("repair you typed {typed} for {@name(to)}\n")
     }
-
-    if walk.last() is some(from) and not @is_open(from, to) {
-      closure = "closed {@name(from)} to {@name(to)}\n"
-      [way] = near_ways(@world, [from], true, id => id == to)
-        else return "{closure}ERR blocked {Refusal.blocked.message}\n"
-      detours.add("{closure}detour {@signs(way.walk)}\n")
-      walk.extend(way.walk[1..])
-    } else {
-      walk.push(to)
-    }
   }
 
+  fitted = whole.junctions()
+  legs = divert(@world, fitted, fitted.first() == fitted.last()) catch stuck {
+    return @blocked(stuck.from, stuck.to)
+  }
+
+  (walk, detours) = (walk_of(legs), @detours(legs))
   @asked = :offer(walk)
   links = links_of(@world, walk)
   "route {@signs(walk)}\nfrom {@name(walk[0])}\nto {@name(walk[walk.size - 1])}\n{repairs}{detours}"
@@ -104,8 +101,19 @@ fn Model.offer(edit self, whole: Fit) -> Text {
     + "CONFIRM Ride this route? Type yes or no.\n"
 }
 
-fn Model.is_open(self, from: JunctionId, to: JunctionId) -> Bool {
-  @world.paths.any(path => path.is_open and Set.of([path.a, path.b]) == Set.of([from, to]))
+fn Model.detours(self, legs: [Leg]) -> Text {
+  var text = ""
+  for leg in legs {
+    (from, to) = leg.closed else continue
+    text.add("closed {@name(from)} to {@name(to)}\ndetour {@signs(leg.now)}\n")
+    for id in leg.was[1..leg.was.size - 1] { text.add("bypass {@name(id)}\n") }
+  }
+
+  text
+}
+
+fn Model.blocked(self, from: JunctionId, to: JunctionId) -> Text {
+  "closed {@name(from)} to {@name(to)}\nERR blocked {Refusal.blocked.message}\n"
 }
 
 // ## Riding

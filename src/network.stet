@@ -22,6 +22,9 @@ pub fn CyclePath.joins(self, from: JunctionId, to: JunctionId) -> Bool {
   (@a == from and @b == to) or (@a == to and @b == from)
 }
 
+// The step from one junction to the next, by whichever path directly joins them.
+pub data Crossing { from: JunctionId, to: JunctionId }
+
 pub type Network {
   pub readonly junctions: List<Junction>,
   pub readonly paths: List<CyclePath>,

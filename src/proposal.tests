@@ -14,13 +14,13 @@ test "a closed path is replaced by a detour, which counts toward the distance" {
   proposed = through(["Odijk", "Werkhoven", "Cothen"])
   expect proposed.route.junctions == sample.ids(["Odijk", "Werkhoven", "'t Goy", "Cothen"])
   expect proposed.route.metres() == 3300 + 3400 + 6100
-  expect proposed.detours.map(detour => detour.metres()) == [3400 + 6100]
+  expect proposed.detours.map(each => each.way.metres()) == [3400 + 6100]
 }
 
 test "a closed path with no way round is named" {
   ferry = sample.ids(["Wijk bij Duurstede", "Rijswijk"])
   _ = through(["Cothen", "Wijk bij Duurstede", "Rijswijk"]) catch blocked {
-    expect blocked == Blocked { from: ferry[0], to: ferry[1] }
+    expect blocked == detour.Blocked { from: ferry[0], to: ferry[1] }
     return
   }
 

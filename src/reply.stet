@@ -1,7 +1,8 @@
 // The words of each reply. Its last line begins with a word in capitals, and no other line does.
+import ./detour { Blocked, Detour }
 import ./fit { Fit, Visit }
 import ./network { JunctionId, Network }
-import ./proposal { Blocked, Proposal }
+import ./proposal { Proposal }
 import ./refusal { Refusal }
 import ./ride { Position, Ride }
 import ./route { Route }
@@ -102,10 +103,16 @@ fn repair_line(network: Network, visit: Visit) -> Text {
   }
 }
 
-fn detour_lines(detour: Route) -> Text {
-  closed_line(detour.network, detour.start(), detour.finish())
-    + "detour {numbers(detour.network, detour.junctions)}\n"
+fn detour_lines(detour: Detour) -> Text {
+  network = detour.way.network
+  var text = closed_line(network, detour.closed.from, detour.closed.to)
+  text.add("detour {numbers(network, detour.way.junctions)}\n")
+  for id in detour.bypassed { text.add(bypass_line(network, id)) }
+
+  text
 }
+
+fn bypass_line(network: Network, id: JunctionId) -> Text { "bypass {place(network, id)}\n" }
 
 fn distance_line(route: Route) -> Text {
   claim "distance {route.links.sum()} m = ".bytes.is_prefix_of(result.bytes)

@@ -49,6 +49,13 @@ pub fn Route.after(self, count: Size) -> Route {
   Route { network: @network, junctions: @junctions[count..], links: @links[count..] }
 }
 
+// The part from `first` to `last` links along it.
+pub fn Route.between(self, first: Size, last: Size) -> Route {
+  require first <= last <= @links.size
+
+  Route { network: @network, junctions: @junctions[first..=last], links: @links[first..last] }
+}
+
 // This route, and then one that starts where it finishes.
 pub fn Route.followed_by(self, rest: Route) -> Route {
   require rest.start() == @finish()
