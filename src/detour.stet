@@ -1,6 +1,6 @@
 // Takes a walk round its closed paths, for an offer or for a ride that's under way.
 import ./explore
-import ./network { Crossing, JunctionId, Network }
+import ./network { Crossing, JunctionId, Network, Reports }
 import ./route { Route }
 
 // `way` stands in for a stretch of a walk, which begins `leaves_at` links along it. The stretch
@@ -23,10 +23,16 @@ spec fn Detour.fits(self, walk: [JunctionId]) -> Bool {
 }
 
 // Each detour stands in for a stretch of its own, which crosses the closed path that it names.
-pub spec fn are_for(network: Network, walk: [JunctionId], detours: [Detour]) -> Bool {
+pub spec fn are_for(
+  network: Network,
+  reports: Reports,
+  walk: [JunctionId],
+  detours: [Detour],
+) -> Bool {
   every index, detour in detours {
     detour.fits(walk)
-      and network.open_link(detour.closed.from, detour.closed.to) is none
+      and (network.open_link(detour.closed.from, detour.closed.to) is none
+        or reports.close(detour.closed.from, detour.closed.to))
       and (any at in detour.leaves_at..detour.returns_at() {
         walk[at] == detour.closed.from and walk[at + 1] == detour.closed.to
       })
@@ -46,20 +52,26 @@ pub spec fn spliced(walk: [JunctionId], first: Int, end: Int, detours: [Detour])
 }
 
 // A detour for each time that a walk crosses a closed path, in riding order.
-pub fn find(network: Frozen<Network>, walk: [JunctionId], is_round_trip: Bool) -> List<Detour> {
+pub fn find(
+  network: Frozen<Network>,
+  reports: Reports,
+  walk: [JunctionId],
+  is_round_trip: Bool,
+) -> List<Detour> {
   // A walk may cross one path hundreds of times, and each search may cover the whole network.
   var ways = Map<Crossing, Route>()
   var detours = List<Detour>(), at = 0, last_return = 0
   while at + 1 < walk.size {
     (from, to) = (walk[at], walk[at + 1])
-    if network.open_link(from, to) is not none {
+    if network.open_link(from, to) is not none and not reports.close(from, to) {
       at += 1
       continue
     }
 
     closed = Crossing { from, to }
     if not ways.has(closed) {
-      ways[closed] = explore.shortest_route(network, from, to) else fail Blocked { from, to }
+      ways[closed] = explore.shortest_route(network, reports, from, to)
+        else fail Blocked { from, to }
     }
 
     whole = Detour { closed, way: ways[closed], leaves_at: at, bypassed: [] }
@@ -95,6 +107,7 @@ fn Detour.trimmed(self, walk: [JunctionId], last_return: Size) -> Detour {
 // The walk from `first` to `last` links along it, by way of the detours of that stretch.
 pub fn splice(
   network: Frozen<Network>,
+  reports: Reports,
   walk: [JunctionId],
   first: Size,
   last: Size,
@@ -108,5 +121,5 @@ pub fn splice(
   }
 
   junctions.extend(walk[at..=last])
-  Route.along(network, junctions) else panic("each closed path has a detour")
+  Route.avoiding(network, reports, junctions) else panic("each closed path has a detour")
 }

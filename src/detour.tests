@@ -6,8 +6,8 @@ fn diverted(paths: [Str], numbers: [Size]) -> Text {
   junctions = List.filled_by(10, i => "junction {i} {i} J\n").join("")
   world = sample.parse("area A\n{junctions}{paths.map(path => "path {path}\n").join("")}")
   walk = numbers.map(number => JunctionId(number))
-  detours = find(world, walk, is_round_trip: walk.first() == walk.last())
-  route = splice(world, walk, 0, walk.size - 1, detours)
+  detours = find(world, Reports {}, walk, is_round_trip: walk.first() == walk.last())
+  route = splice(world, Reports {}, walk, 0, walk.size - 1, detours)
   spaced(route.junctions)
     + detours.map(each => ", {spaced(each.way.junctions)} ({spaced(each.bypassed)})").join("")
 }

@@ -1,7 +1,7 @@
 // One rider's conversation. Nothing here waits or reaches another rider.
 import ./fit { Fit, Scribble }
 import ./locate { is_shown_further_on, locate }
-import ./network { JunctionId, Network, Number }
+import ./network { JunctionId, Network, Number, Reports }
 import ./proposal { Proposal, propose }
 import ./refusal { Refusal }
 import ./reply
@@ -59,6 +59,9 @@ pub fn Dialogue.new(network: Frozen<Network>) -> Dialogue {
 
 pub fn Dialogue.is_riding(self) -> Bool { @ride is some(ride) and not ride.has_arrived() }
 
+// Each ride holds the reports that it avoids, so undo gives back both together.
+fn Dialogue.reports(self) -> Reports { @ride?.reports else Reports {} }
+
 pub fn Dialogue.is_planning_step(self, request: Request) -> Bool {
   request is :plan(_) or (request is :pick(_) and @question is some(:which_fit(_, _)))
 }
@@ -82,7 +85,7 @@ pub fn Dialogue.respond(edit self, request: Request) -> Text {
   }
 
   // A fit is only proposed if the rider picked it, or the search found no other.
-  claim before propose(_, visits) {
+  claim before propose(_, _, visits) {
     picked_fit(request, old @question)?.visits == visits
       or (last fit.find returned fits and fits is [only] and only.visits == visits)
   }
@@ -229,7 +232,7 @@ fn Dialogue.search(edit self, scribble: Scribble, begun: [JunctionId]) -> Text {
 }
 
 fn Dialogue.offer(edit self, whole: Fit) -> Text {
-  proposed = propose(@network, whole.visits) catch closure {
+  proposed = propose(@network, @reports(), whole.visits) catch closure {
     return reply.blocked(@network, closure)
   }
 
@@ -240,7 +243,7 @@ fn Dialogue.offer(edit self, whole: Fit) -> Text {
 fn Dialogue.confirm(edit self) -> Text {
   some(:confirm(proposed)) = @question else fail Refusal.not_asked
   @rides_before_signs.clear()
-  @continue_on(Ride(proposed.route))
+  @continue_on(Ride(proposed.route, @reports()))
 }
 
 // ## Riding

@@ -1,9 +1,16 @@
 // Finds shortest ways through the network.
 import graph
-import ./network { JunctionId, Network }
+import ./network { CyclePath, JunctionId, Network, Reports }
 import ./route { Route }
 
-pub type Passage = open_paths | all_paths
+pub type Passage = open_paths(Reports) | all_paths
+
+fn Passage.includes(self, path: CyclePath) -> Bool {
+  match self {
+    :open_paths(reports) => path.is_open and not reports.close(path.a, path.b)
+    :all_paths => true
+  }
+}
 
 // Visits the junctions around some starting points, nearest first.
 type Explorer {
@@ -26,7 +33,7 @@ fn Explorer.next(edit self) -> (JunctionId, Int)? {
   (node, metres) = try @search.next()
   id = JunctionId(node)
   for path in @network.paths_at(id) {
-    if path.is_open or @passage is :all_paths {
+    if @passage.includes(path) {
       _ = @search.relax(graph.Step { to: Int(path.other_end(id)), cost: u32(path.metres) })
     }
   }
@@ -50,12 +57,17 @@ pub spec fn leads(way: [JunctionId], starts: [JunctionId], goals: [JunctionId]) 
   way.size > 0 and starts.has(way[0]) and goals.has(way[way.size - 1])
 }
 
-pub fn shortest_route(network: Frozen<Network>, from: JunctionId, to: JunctionId) -> Route? {
+pub fn shortest_route(
+  network: Frozen<Network>,
+  reports: Reports,
+  from: JunctionId,
+  to: JunctionId,
+) -> Route? {
   claim if result is some(route) {
     route.is_on(network) and route.start() == from and route.finish() == to
   }
 
-  var explorer = Explorer(network, [from], :open_paths)
+  var explorer = Explorer(network, [from], :open_paths(reports))
   while explorer.next() is some((id, _)) {
     if id == to {
       return Route.along(network, explorer.way_to(id)) else panic("only open paths were explored")

@@ -1,4 +1,5 @@
 import random
+import ./network { Crossing }
 import ./small_world
 
 // Each reachable junction's distance, found by trying every open path again and again.
@@ -21,7 +22,7 @@ test "a route is found whenever there is one, and none is shorter" {
   for _ in 0..2000 {
     world = small_world.draw(edit rng)
     (from, to) = (JunctionId(0), JunctionId(rng.below(small_world.size)))
-    found = shortest_route(world, from, to)
+    found = shortest_route(world, Reports {}, from, to)
     expect found?.metres() == distances_by_model(world, from).get(to)
     if found is some(route) { expect route.start() == from and route.finish() == to }
   }
@@ -35,9 +36,22 @@ test "the near goals are those at most twice as far as the nearest, in order" {
     distances = distances_by_model(world, from)
     to_goals = goals.filter_map(goal => distances.get(goal)).sorted()
 
-    ways = ways_to_near_goals(world, [from], :open_paths, goals)
+    ways = ways_to_near_goals(world, [from], :open_paths(Reports {}), goals)
     expect ways.all(way => way[0] == from and goals.has(way[way.size - 1]))
     expect ways.map(way => (Route.along(world, way) else panic("it isn't open")).metres())
       == to_goals.filter(metres => metres <= 2 * to_goals[0])
+  }
+}
+
+test "a search treats a report just as it does the file's closures, even among ties" {
+  var rng = random.new(10)
+  for _ in 0..2000 {
+    world = small_world.draw(edit rng)
+    path = rng.choice(world.paths) else continue
+    reports = Reports { paths: [Crossing { from: path.b, to: path.a }] }
+    closed = small_world.closing(world, path.a, path.b)
+    (from, to) = (JunctionId(0), JunctionId(rng.below(small_world.size)))
+    expect shortest_route(world, reports, from, to)?.junctions
+      == shortest_route(closed, Reports {}, from, to)?.junctions
   }
 }

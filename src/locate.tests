@@ -1,5 +1,5 @@
 import random
-import ./network { Network }
+import ./network { Network, Reports }
 import ./riding_model { Trip, near_ways }
 import ./route { Route }
 import ./small_world
@@ -14,14 +14,15 @@ fn draw_ride(edit rng: random.Rng, world: Frozen<Network>) -> Ride {
     walk.push(rng.choice(if unseen.is_empty() { open } else { unseen }) else break)
   }
 
-  Ride(Route.along(world, walk) else panic("it follows open paths"))
+  Ride(Route.along(world, walk) else panic("it follows open paths"), Reports {})
 }
 
 // Such a ride, and then the shortest way home.
 fn draw_round_trip(edit rng: random.Rng, world: Frozen<Network>) -> Ride {
   out = draw_ride(edit rng, world).ahead
-  home = explore.shortest_route(world, out.finish(), out.start()) else panic("they came that way")
-  Ride(out.followed_by(home))
+  home = explore.shortest_route(world, Reports {}, out.finish(), out.start())
+    else panic("they came that way")
+  Ride(out.followed_by(home), Reports {})
 }
 
 fn Ride.trip(self, confirmed: [JunctionId]) -> Trip {

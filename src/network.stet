@@ -25,6 +25,18 @@ pub fn CyclePath.joins(self, from: JunctionId, to: JunctionId) -> Bool {
 // The step from one junction to the next, by whichever path directly joins them.
 pub data Crossing { from: JunctionId, to: JunctionId }
 
+// The paths that one rider has reported closed. They're kept apart from the network, which every
+// rider shares. Each closes every path that directly joins its junctions, both ways.
+pub data Reports { paths: List<Crossing> = [] }
+
+pub fn Reports.close(self, from: JunctionId, to: JunctionId) -> Bool {
+  @paths.has(Crossing { from, to }) or @paths.has(Crossing { from: to, to: from })
+}
+
+pub fn Reports.allow(self, walk: [JunctionId]) -> Bool {
+  every i in 1..walk.size { not @close(walk[i - 1], walk[i]) }
+}
+
 pub type Network {
   pub readonly junctions: List<Junction>,
   pub readonly paths: List<CyclePath>,

@@ -1,7 +1,7 @@
 // Turns a fit into a route for the rider to confirm, going round any path that's closed.
 import ./detour { Detour }
 import ./fit { Visit }
-import ./network { Network }
+import ./network { Network, Reports }
 import ./route { Route }
 
 pub data Proposal { visits: List<Visit>, detours: List<Detour>, route: Route }
@@ -10,19 +10,20 @@ pub spec fn Proposal.is_on(self, network: Network) -> Bool {
   @route.is_on(network) and every each in @detours { each.way.is_on(network) }
 }
 
-pub fn propose(network: Frozen<Network>, visits: [Visit]) -> Proposal {
+pub fn propose(network: Frozen<Network>, reports: Reports, visits: [Visit]) -> Proposal {
   require not visits.is_empty()
   claim if succeeds { result.is_on(network) }
 
   // The route is the fit's own, apart from the detours that are listed.
   claim if succeeds {
     result.visits == visits
-      and detour.are_for(network, visits.map(visit => visit.junction), result.detours)
+      and detour.are_for(network, reports, visits.map(visit => visit.junction), result.detours)
       and result.route.junctions
         == detour.spliced(visits.map(visit => visit.junction), 0, visits.size, result.detours)
   }
 
   walk = visits.map(visit => visit.junction)
-  detours = detour.find(network, walk, is_round_trip: walk.first() == walk.last())
-  Proposal { visits, detours, route: detour.splice(network, walk, 0, walk.size - 1, detours) }
+  detours = detour.find(network, reports, walk, is_round_trip: walk.first() == walk.last())
+  route = detour.splice(network, reports, walk, 0, walk.size - 1, detours)
+  Proposal { visits, detours, route }
 }

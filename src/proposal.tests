@@ -1,7 +1,8 @@
 import ./sample
 
 fn through(names: [Str]) -> Proposal {
-  propose(sample.load(), sample.ids(names).map(junction => Visit { junction, origin: :typed }))
+  propose(sample.load(), Reports {}, sample.ids(names)
+    .map(junction => Visit { junction, origin: :typed }))
 }
 
 test "open paths are kept, even where there's a shorter way" {

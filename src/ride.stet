@@ -1,6 +1,7 @@
 // A rider's progress along a confirmed route.
+import ./detour { Detour }
 import ./explore
-import ./network { JunctionId, Number }
+import ./network { Crossing, JunctionId, Number, Reports }
 import ./route { Route }
 
 // How many junctions a rider is told about at a time.
@@ -11,16 +12,17 @@ const lookahead = 3
 pub type Ride {
   pub readonly ahead: Route,
   pub readonly links_back: Size = 0,
+  pub readonly reports: Reports,  // from this ride and the connection's earlier ones
   pub readonly confirmed: ProofOnly<Route>,
   round_trip_metres: Int?,
 }
   claim @links_back <= @ahead.links.size
   claim @round_trip_metres == if @is_round_trip() { @confirmed.links.sum() } else { none }
 
-  // After any way back, the ride follows the confirmed route to its end.
-  claim is_tail(@on_route(), @confirmed.junctions)
+  // Whatever its ways back and detours, it ends where the confirmed route does.
+  claim @ahead.finish() == @confirmed.finish()
 
-// What's left to ride of the confirmed route.
+// What's left to ride of the confirmed route, with the detours that reports have put in it.
 pub spec fn Ride.on_route(self) -> [JunctionId] { @ahead.junctions[@links_back..] }
 
 pub spec fn Ride.is_round_trip(self) -> Bool { @confirmed.start() == @confirmed.finish() }
@@ -43,9 +45,9 @@ pub spec fn Position.belongs_to(self, ride: Ride) -> Bool {
     and (@links_strayed > 0 or @junction == ride.ahead.junctions[@links_followed])
 }
 
-pub fn Ride.new(take route: Route) -> Ride {
+pub fn Ride.new(take route: Route, take reports: Reports) -> Ride {
   round_trip_metres = if route.start() == route.finish() { route.metres() } else { none }
-  Ride { confirmed: proof_only(route), round_trip_metres, ahead: route }
+  Ride { confirmed: proof_only(route), round_trip_metres, reports, ahead: route }
 }
 
 pub fn Ride.has_arrived(self) -> Bool { @ahead.links.is_empty() }
@@ -74,6 +76,7 @@ pub fn Ride.advanced(self, links: Size) -> Ride {
   Ride {
     ahead: @ahead.after(links),
     links_back: max(@links_back - links, 0),
+    reports: @reports,
     confirmed: @confirmed,
     round_trip_metres: @round_trip_metres,
   }
@@ -139,7 +142,7 @@ fn Ride.rejoined(self, from: JunctionId, links_strayed: Size) -> Ride? {
   claim if result is some(moved) { @may_cut_to(@ahead.junctions.size - moved.on_route().size) }
 
   goals = @ahead.junctions[@links_back..=@rejoin_limit(links_strayed)]
-  ways = explore.ways_to_near_goals(@ahead.network, [from], :open_paths, goals)
+  ways = explore.ways_to_near_goals(@ahead.network, [from], :open_paths(@reports), goals)
   on_route = Set.of(@ahead.junctions[@links_back..])
   var best = @with_way_back(try ways.first())
   for way in ways[1..] {
@@ -159,12 +162,14 @@ fn Ride.with_way_back(self, way: [JunctionId]) -> Ride {
   claim identical(result.confirmed, @confirmed)
   claim @on_route().find(way[way.size - 1]) is some(at) and result.on_route() == @on_route()[at..]
 
-  way_back = Route.along(@ahead.network, way) else panic("only open paths were explored")
+  way_back =
+    Route.avoiding(@ahead.network, @reports, way) else panic("only open paths were explored")
   rest = @ahead.after(@links_back)
   meeting = rest.junctions.find(way_back.finish()) else panic("the way ends on the route")
   Ride {
     ahead: way_back.followed_by(rest.after(meeting)),
     links_back: way_back.links.size,
+    reports: @reports,
     confirmed: @confirmed,
     round_trip_metres: @round_trip_metres,
   }
@@ -198,4 +203,27 @@ pub fn Ride.rejoin_limit(self, links_strayed: Size) -> Size {
   }
 
   limit
+}
+
+// The ride as it goes on once a path is reported closed, and the detours that it then takes.
+pub fn Ride.diverted(self, closed: Crossing) -> (Ride, List<Detour>) {
+  network = @ahead.network
+  walk = @ahead.junctions
+  reports = Reports { paths: @reports.paths + [closed] }
+  detours = detour.find(network, reports, walk, is_round_trip: @round_trip_metres is not none)
+
+  // A detour that leaves the way back is part of it, even if it returns past the way back's end.
+  split = detours.find_where(each => each.leaves_at >= @links_back) else detours.size
+  meeting = if split == 0 { @links_back } else { max(@links_back, detours[split - 1].returns_at()) }
+  way_back = detour.splice(network, reports, walk, 0, meeting, detours[..split])
+  rest = detour.splice(network, reports, walk, meeting, walk.size - 1, detours[split..])
+  ride = Ride {
+    ahead: way_back.followed_by(rest),
+    links_back: way_back.links.size,
+    reports,
+    confirmed: @confirmed,
+    round_trip_metres: @round_trip_metres,
+  }
+
+  (ride, detours)
 }

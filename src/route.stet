@@ -1,6 +1,6 @@
 // A route that can really be ridden. Searches only propose junctions, and this module decides
 // whether they make a route, and how long it is.
-import ./network { JunctionId, Metres, Network }
+import ./network { JunctionId, Metres, Network, Reports }
 
 // It holds its network so that the claims below cover every route, wherever it's kept.
 pub type Route {
@@ -28,6 +28,15 @@ pub fn Route.along(network: Frozen<Network>, junctions: [JunctionId]) -> Route? 
   }
 
   Route { network, junctions, links }
+}
+
+// The same, but it's also none if the rider has reported one of its paths.
+pub fn Route.avoiding(
+  network: Frozen<Network>,
+  reports: Reports,
+  junctions: [JunctionId],
+) -> Route? {
+  if reports.allow(junctions) { Route.along(network, junctions) } else { none }
 }
 
 pub fn Route.start(self) -> JunctionId { @junctions[0] }

@@ -45,3 +45,12 @@ pub fn draw_untied(edit rng: random.Rng) -> Frozen<Network> {
 }
 
 pub fn draw_number(edit rng: random.Rng) -> network.Number { rng.below(5) }
+
+// The network as it would be if its file closed every path that directly joins two junctions.
+pub fn closing(world: Network, a: JunctionId, b: JunctionId) -> Frozen<Network> {
+  paths = world.paths.map(path => {
+    CyclePath { ..path, is_open: path.is_open and Set.of([path.a, path.b]) != Set.of([a, b]) }
+  })
+
+  Frozen.of(Network(world.junctions, paths))
+}
