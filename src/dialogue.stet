@@ -1,7 +1,7 @@
 // One rider's conversation. Nothing here waits or reaches another rider.
 import ./fit { Fit, Scribble }
 import ./locate { is_shown_further_on, locate }
-import ./network { JunctionId, Network, Number, Reports }
+import ./network { Crossing, JunctionId, Network, Number, Reports }
 import ./proposal { Proposal, propose }
 import ./refusal { Refusal }
 import ./reply
@@ -10,6 +10,7 @@ import ./ride { Position, Ride }
 import ./route { Route }
 
 const max_undos = 10
+const max_reports = 10
 
 // What the rider was last asked, and hasn't answered yet.
 type Question =
@@ -21,15 +22,15 @@ pub type Dialogue {
   pub readonly network: Frozen<Network>,
   question: Question? = none,
   ride: Ride? = none,
-  rides_before_signs: List<Ride> = [],  // for undo, oldest first
+  earlier_rides: List<Ride> = [],  // for undo, oldest first
 }
-  claim @rides_before_signs.size <= max_undos
-  claim every earlier in @rides_before_signs { @ride is some(ride) and is_same_trip(earlier, ride) }
+  claim @earlier_rides.size <= max_undos
+  claim every earlier in @earlier_rides { @ride is some(ride) and is_same_trip(earlier, ride) }
 
   // A route's own claims are about the network that it holds, and that's always this one.
   claim if @question is some(:confirm(offered)) { offered.is_on(@network) }
   claim if @ride is some(ride) { ride.ahead.is_on(@network) }
-  claim every ride in @rides_before_signs { ride.ahead.is_on(@network) }
+  claim every ride in @earlier_rides { ride.ahead.is_on(@network) }
 
   // A question about where the rider is never outlives the ride that it's about.
   claim if @question is some(:which_position(options)) {
@@ -138,32 +139,34 @@ pub fn Dialogue.respond(edit self, request: Request) -> Text {
     }
   }
 
-  // Each sign that changes the ride keeps the one before it, up to ten, and a yes forgets them.
-  claim if request is :yes and succeeds { @rides_before_signs.is_empty() }
+  // Each sign or report that changes the ride keeps the one before it, up to ten, until a yes.
+  claim if request is :yes and succeeds { @earlier_rides.is_empty() }
   claim if request is not :yes | :undo {
     if @ride?.ahead.junctions == (old @ride)?.ahead.junctions {
-      identical(@ride, old @ride) and identical(@rides_before_signs, old @rides_before_signs)
+      identical(@ride, old @ride) and identical(@earlier_rides, old @earlier_rides)
     } else {
       old @ride is some(before)
-        and identical(@rides_before_signs, (old @rides_before_signs).last_items(9) + [before])
+        and identical(@earlier_rides, (old @earlier_rides).last_items(9) + [before])
     }
   }
 
   // Undo goes back to the latest of those, exactly as it was, and keeps the rest.
   claim if request is :undo and old @question is none {
-    if (old @rides_before_signs).last() is some(before) {
+    if (old @earlier_rides).last() is some(before) {
       succeeds
         and @ride is some(ride)
         and identical(ride, before)
-        and identical(@rides_before_signs + [before], old @rides_before_signs)
+        and identical(@earlier_rides + [before], old @earlier_rides)
         and result == reply.progress(before)
     } else {
       fails :nothing_to_undo
     }
   }
 
-  // Signs and undo wait until a question has been answered.
-  claim if request is :sign(_) | :undo and old @question is not none { fails :answer_first }
+  // Signs, reports and undo wait until a question has been answered.
+  claim if request is :sign(_) | :closed | :undo and old @question is not none {
+    fails :answer_first
+  }
 
   claim if fails { identical(self, old self) }
   claim identical(@network, old @network)
@@ -184,7 +187,8 @@ pub fn Dialogue.respond(edit self, request: Request) -> Text {
       @question = none
       reply.ok
     }
-    :sign(number) => @report(number)
+    :sign(number) => @report_sign(number)
+    :closed => @report_closure()
     :next => reply.progress(@ride else fail Refusal.not_riding)
     :undo => @undo()
     :places(number) => {
@@ -242,13 +246,13 @@ fn Dialogue.offer(edit self, whole: Fit) -> Text {
 
 fn Dialogue.confirm(edit self) -> Text {
   some(:confirm(proposed)) = @question else fail Refusal.not_asked
-  @rides_before_signs.clear()
+  @earlier_rides.clear()
   @continue_on(Ride(proposed.route, @reports()))
 }
 
 // ## Riding
 
-fn Dialogue.report(edit self, sign: Number) -> Text {
+fn Dialogue.report_sign(edit self, sign: Number) -> Text {
   // A bare number may have been meant as an answer.
   if @question is not none { fail Refusal.answer_first }
   ride = @ride else fail Refusal.not_riding
@@ -267,19 +271,43 @@ fn Dialogue.move_to(edit self, position: Position) -> Text {
 
   // A repeat that leaves the rider where they were mustn't use up an undo.
   if moved.ahead.junctions == ride.ahead.junctions { return @continue_on(ride) }
-  @rides_before_signs.push(ride)
-  if @rides_before_signs.size > max_undos { _ = @rides_before_signs.remove(0) }
+  @keep_for_undo(ride)
   @continue_on(moved)
+}
+
+fn Dialogue.report_closure(edit self) -> Text {
+  if @question is not none { fail Refusal.answer_first }
+  ride = @ride else fail Refusal.not_riding
+  [from, to, ..] = ride.ahead.junctions else fail Refusal.not_ahead
+  if ride.reports.paths.size >= max_reports { fail Refusal.too_many_closures }
+  @close(Crossing { from, to })
+}
+
+fn Dialogue.close(edit self, path: Crossing) -> Text {
+  ride = @ride else panic("a path comes from a ride")
+  (diverted, detours) = ride.diverted(path) catch closure {
+    return reply.blocked(@network, closure)
+  }
+
+  @keep_for_undo(ride)
+  reply.detour_list(detours) + @continue_on(diverted)
+}
+
+fn Dialogue.keep_for_undo(edit self, ride: Ride) {
+  proved require @ride is some(current) and identical(ride, current)
+
+  @earlier_rides.push(ride)
+  if @earlier_rides.size > max_undos { _ = @earlier_rides.remove(0) }
 }
 
 fn Dialogue.undo(edit self) -> Text {
   if @question is not none { fail Refusal.answer_first }
-  earlier = @rides_before_signs.pop() else fail Refusal.nothing_to_undo
+  earlier = @earlier_rides.pop() else fail Refusal.nothing_to_undo
   @continue_on(earlier)
 }
 
 fn Dialogue.continue_on(edit self, ride: Ride) -> Text {
-  proved require every earlier in @rides_before_signs { is_same_trip(earlier, ride) }
+  proved require every earlier in @earlier_rides { is_same_trip(earlier, ride) }
   proved require ride.ahead.is_on(@network)
 
   @ride = ride

@@ -211,7 +211,7 @@ test "neighbors that share a number are passed one at a time" {
 
 test "riding needs a confirmed route" {
   var rider = after([])
-  expect rider.say(each("12", "next")).starts_with("ERR not_riding ")
+  expect rider.say(each("12", "next", "closed")).starts_with("ERR not_riding ")
 }
 
 test "planning another route leaves the ride alone until that's confirmed" {
@@ -368,18 +368,85 @@ test "undo doesn't bring back an earlier route" {
   expect rider.say("undo").starts_with("ERR nothing_to_undo ")
 }
 
+// ## Reporting a closed path
+
+test "a rider at a barrier is led round it" {
+  var rider = after(["12 34 56 78 90", "yes", "34"])
+  expect rider.say("closed") == """
+    closed 34 Amelisweerd (Kromme Rijn) to 56 Bunnik (Kromme Rijn)
+    detour 34 12 35 56
+    at 34 Amelisweerd (Kromme Rijn)
+    NEXT 12 35 56 (15650 m to the finish)
+    """
+}
+
+test "a report stands through a new string and a yes, after which it can't be undone" {
+  var rider = after(["12 34 56 78 90", "yes", "34", "closed"])
+  offer = rider.say("12 34 56 78")
+  expect offer == """
+    route 12 35 56 78
+    from 12 Utrecht (Kromme Rijn)
+    to 78 Odijk (Kromme Rijn)
+    closed 34 Amelisweerd (Kromme Rijn) to 56 Bunnik (Kromme Rijn)
+    detour 12 35 56
+    bypass 34 Amelisweerd (Kromme Rijn)
+    distance 9450 m = 3800 + 3050 + 2600
+    CONFIRM Ride this route? Type yes or no.
+    """
+
+  _ = rider.say("yes")
+  expect rider.say("undo").starts_with("ERR nothing_to_undo ")
+  expect rider.say("12 34 56 78") == offer
+  expect rider.say("12 34 56").ends_with("CHOOSE These fit equally well. Which do you mean?")
+}
+
+test "a path on a way back can be reported" {
+  var rider = after(["12 34 56 78 90", "yes", "33"])
+  expect rider.say("closed") == """
+    closed 33 Lunetten (Kromme Rijn) to 55 Fort Vechten (Kromme Rijn)
+    detour 33 12 34
+    bypass 55 Fort Vechten (Kromme Rijn)
+    at 33 Lunetten (Kromme Rijn)
+    back 33 12 34, to rejoin your route at 34 Amelisweerd (Kromme Rijn)
+    NEXT 12 34 56 (14350 m to the finish)
+    """
+}
+
+test "a report closes every path that directly joins its junctions" {
+  junctions = "area A\njunction a 1 A\njunction b 2 B\njunction c 3 C\n"
+  var rider = Dialogue(sample.parse(junctions + "path a b 5\npath b a 6\npath a c 50\npath c b 50"))
+  for line in ["1 2", "yes"] { _ = rider.say(line) }
+  expect rider.say("closed").ends_with("NEXT 3 2 (100 m to the finish)")
+  expect rider.say("2 1").starts_with("route 2 3 1\n")
+}
+
+test "a rider who has arrived has no path to report" {
+  var rider = after(["56 78 90", "yes", "90"])
+  expect rider.say("closed").starts_with("ERR not_ahead ")
+}
+
+test "a report counts among the same last ten as signs, and stands once it's older" {
+  signs = "12 35 56 78 90 64 90 78 56 57".words().list().first_items(each(9, 10))
+  var rider = after(["34 56 78 90 64 90 78 56 57", "yes", "closed"] + signs)
+  for _ in 0..10 { expect rider.say("undo").starts_with("at ") }
+  expect rider.say("undo").starts_with("ERR nothing_to_undo ")
+  expect rider.say("12 34 56 78").contains("detour") == (signs.size == 10)
+}
+
 // ## While a question is open
 
 // A rider with a sign to take back, who has been asked each kind of question.
 fn asked_on_a_ride() -> Dialogue {
   rider = after(["35 56 57 79", "yes", "56", each("12 34 56", "79 12 34", "77")])
-  expect rider.question is not none and not rider.rides_before_signs.is_empty()
+  expect rider.question is not none and not rider.earlier_rides.is_empty()
   rider
 }
 
-test "signs and undo wait until the question is dropped" {
+test "signs, reports and undo wait until the question is dropped" {
   var rider = asked_on_a_ride()
-  for line in ["undo", "57", "at 57"] { expect rider.say(line).starts_with("ERR answer_first ") }
+  for line in ["undo", "57", "at 57", "closed"] {
+    expect rider.say(line).starts_with("ERR answer_first ")
+  }
 
   expect rider.say("no") == "OK"
   expect rider.say("next").starts_with("at 56 Bunnik ")
@@ -404,7 +471,7 @@ test "a line that's refused, or only looks something up, leaves the question ope
     expect rider.say(line).lines().last()?.starts_with(ending) == true
     expect rider.question == asked.question
     expect is_same(rider.ride, asked.ride)
-    expect rider.rides_before_signs is [kept] and is_same(kept, asked.rides_before_signs[0])
+    expect rider.earlier_rides is [kept] and is_same(kept, asked.earlier_rides[0])
   }
 }
 

@@ -81,6 +81,25 @@ test "riders who talk at once each get their own route" {
   })
 }
 
+test "riders who report at once don't change each other's answers, or a later rider's" {
+  with_server(() => {
+    offers = simulate(only: [], () => tasks.map_index(3, i => {
+      rider = "rider-{i}"
+      connect(rider)
+      for line in ["12 34 56 78 90", "yes", ["34", "56", "34"][i]] { _ = say(rider, line) }
+      _ = say(rider, if i < 2 { "closed" } else { "next" })
+      say(rider, "12 34 56 78")
+    }))
+
+    expect offers[0].starts_with("route 12 35 56 78\n")
+    expect offers[1].starts_with("route 12 34 56 57 79 78\n")
+    expect offers[2].starts_with("route 12 34 56 78\n") and offers[2].contains("distance 8650 m ")
+
+    connect("later")
+    expect say("later", "12 34 56 78") == offers[2]
+  })
+}
+
 test "a rider may be silent for hours, but someone who isn't riding may not" {
   with_server(() => {
     for rider in ["ann", "bob"] { connect(rider) }

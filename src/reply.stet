@@ -18,8 +18,9 @@ pub const help = """
   help yes               confirms a route
   help no                drops the question
   help at N, or just N   reports the sign in front of you
+  help closed            reports that the path to your next junction is closed, and goes round it
   help next              repeats the next few numbers
-  help undo              takes back the last sign that you reported
+  help undo              takes back the last sign or closure that you reported
   help where N           lists the junctions that have a number
   help quit              ends the connection
   OK
@@ -86,12 +87,7 @@ pub fn confirm(proposed: Proposal) -> Text {
   text.add("from {place(route.network, route.start())}\n")
   text.add("to {place(route.network, route.finish())}\n")
   for visit in visits { text.add(repair_line(route.network, visit)) }
-  for index, detour in detours {
-    invariant every earlier in detours[..index] { text.contains(detour_lines(earlier)) }
-
-    text.add(detour_lines(detour))
-  }
-
+  text.add(detour_list(detours))
   text + distance_line(route) + "CONFIRM Ride this route? Type yes or no.\n"
 }
 
@@ -101,6 +97,19 @@ fn repair_line(network: Network, visit: Visit) -> Text {
     :skipped => "repair you skipped {place(network, visit.junction)}\n"
     :mistyped_as(typed) => "repair you typed {typed} for {place(network, visit.junction)}\n"
   }
+}
+
+pub fn detour_list(detours: [Detour]) -> Text {
+  claim every detour in detours { result.contains(detour_lines(detour)) }
+
+  var text = ""
+  for index, detour in detours {
+    invariant every earlier in detours[..index] { text.contains(detour_lines(earlier)) }
+
+    text.add(detour_lines(detour))
+  }
+
+  text
 }
 
 fn detour_lines(detour: Detour) -> Text {

@@ -11,6 +11,7 @@ pub type Request =
   | yes
   | no
   | sign(Number)
+  | closed
   | next
   | undo
   | places(Number)
@@ -27,6 +28,7 @@ pub fn parse(line: [u8]) -> Request {
     ["yes"] => :yes
     ["no"] => :no
     ["at", word] => :sign(number_from(word))
+    ["closed"] => :closed
     ["next"] => :next
     ["undo"] => :undo
     ["where", word] => :places(number_from(word))
