@@ -6,7 +6,7 @@ import ./proposal { Proposal, propose }
 import ./refusal { Refusal }
 import ./reply
 import ./request { Request }
-import ./ride { Position, Ride }
+import ./ride { PathName, Position, Ride }
 import ./route { Route }
 
 const max_undos = 10
@@ -17,6 +17,7 @@ type Question =
   | which_fit(scribble: Scribble, options: List<Fit>)
   | confirm(Proposal)
   | which_position(List<Position>)
+  | which_path(List<Crossing>)
 
 pub type Dialogue {
   pub readonly network: Frozen<Network>,
@@ -164,7 +165,7 @@ pub fn Dialogue.respond(edit self, request: Request) -> Text {
   }
 
   // Signs, reports and undo wait until a question has been answered.
-  claim if request is :sign(_) | :closed | :undo and old @question is not none {
+  claim if request is :sign(_) | :closed(_) | :undo and old @question is not none {
     fails :answer_first
   }
 
@@ -188,7 +189,7 @@ pub fn Dialogue.respond(edit self, request: Request) -> Text {
       reply.ok
     }
     :sign(number) => @report_sign(number)
-    :closed => @report_closure()
+    :closed(name) => @report_closure(name)
     :next => reply.progress(@ride else fail Refusal.not_riding)
     :undo => @undo()
     :places(number) => {
@@ -208,6 +209,7 @@ fn Dialogue.pick(edit self, choice: Int) -> Text {
       if picked.is_whole { @offer(picked) } else { @search(scribble, picked.junctions()) }
     }
     :which_position(options) => @move_to(options[option_index(choice, options.size)])
+    :which_path(options) => @close(options[option_index(choice, options.size)])
     :confirm(_) => fail Refusal.not_asked
   }
 }
@@ -275,12 +277,15 @@ fn Dialogue.move_to(edit self, position: Position) -> Text {
   @continue_on(moved)
 }
 
-fn Dialogue.report_closure(edit self) -> Text {
+fn Dialogue.report_closure(edit self, name: PathName) -> Text {
   if @question is not none { fail Refusal.answer_first }
   ride = @ride else fail Refusal.not_riding
-  [from, to, ..] = ride.ahead.junctions else fail Refusal.not_ahead
+  options = ride.paths_named(name)
+  if options.is_empty() { fail Refusal.not_ahead }
   if ride.reports.paths.size >= max_reports { fail Refusal.too_many_closures }
-  @close(Crossing { from, to })
+  if options is [only] { return @close(only) }
+  @question = :which_path(options)
+  reply.which_path(@network, options)
 }
 
 fn Dialogue.close(edit self, path: Crossing) -> Text {

@@ -433,18 +433,147 @@ test "a report counts among the same last ten as signs, and stands once it's old
   expect rider.say("12 34 56 78").contains("detour") == (signs.size == 10)
 }
 
+test "a path further on is reported by its numbers, and undo reopens it" {
+  var rider = after(["12 34 56 78 90", "yes"])
+  expect rider.say(each("closed 56 34", "closed 34 56")) == """
+    closed 34 Amelisweerd (Kromme Rijn) to 56 Bunnik (Kromme Rijn)
+    detour 12 35 56
+    bypass 34 Amelisweerd (Kromme Rijn)
+    at 12 Utrecht (Kromme Rijn)
+    NEXT 35 56 78 (12750 m to the finish)
+    """
+  expect rider.say("34") == """
+    at 34 Amelisweerd (Kromme Rijn)
+    back 34 12, to rejoin your route at 12 Utrecht (Kromme Rijn)
+    NEXT 12 35 56 (15650 m to the finish)
+    """
+
+  _ = rider.say("undo")
+  expect rider.say("undo") == "at 12 Utrecht (Kromme Rijn)\nNEXT 34 56 78 (11950 m to the finish)"
+  expect rider.say("12 34 56 78") == first_answer("12 34 56 78")
+}
+
+fn first_answer(line: Str) -> Text {
+  var rider = after([])
+  rider.say(line)
+}
+
+test "a rider rejoins where a detour ends, if it bypasses where they were to" {
+  var rider = after(["12 34 56 78 90", "yes", "56"])
+  expect rider.say("57").contains("to rejoin your route at 56 ")
+  expect rider.say("closed 56 78") == """
+    closed 56 Bunnik (Kromme Rijn) to 78 Odijk (Kromme Rijn)
+    detour 57 79 78
+    bypass 56 Bunnik (Kromme Rijn)
+    at 57 Zeist (Heuvelrug)
+    back 57 79 78, to rejoin your route at 78 Odijk (Kromme Rijn)
+    NEXT 79 78 90 (11600 m to the finish)
+    """
+}
+
+test "a path that's ridden there and back needs no question, and gets a detour each way" {
+  var rider = after(["35 56 78 56 35", "yes"])
+  expect rider.say("closed 56 78") == """
+    closed 56 Bunnik (Kromme Rijn) to 78 Odijk (Kromme Rijn)
+    detour 56 57 79 78
+    closed 78 Odijk (Kromme Rijn) to 56 Bunnik (Kromme Rijn)
+    detour 78 79 57 56
+    at 35 De Uithof (Kromme Rijn)
+    NEXT 56 57 79 (30500 m to the finish)
+    """
+}
+
+test "the rider is asked which path they mean, if two have those numbers" {
+  var rider = after(["12 34 56 78 79 12 34", "yes"])
+  expect rider.say(each("closed 12 34", "closed 34 12")) == """
+    pick 1: 12 Utrecht (Kromme Rijn) to 34 Amelisweerd (Kromme Rijn)
+    pick 2: 12 Doorn (Heuvelrug) to 34 Leersum (Heuvelrug)
+    CHOOSE Which path is closed?
+    """
+  expect rider.say("closed").starts_with("ERR answer_first ")
+  expect rider.say("pick 2") == """
+    closed 12 Doorn (Heuvelrug) to 34 Leersum (Heuvelrug)
+    detour 78 90 64 21 45 56 34
+    bypass 79 Driebergen (Heuvelrug)
+    bypass 12 Doorn (Heuvelrug)
+    at 12 Utrecht (Kromme Rijn)
+    NEXT 34 56 78 (37050 m to the finish)
+    """
+
+  expect rider.say("undo").ends_with("NEXT 34 56 78 (23350 m to the finish)")
+  expect rider.say("undo").starts_with("ERR nothing_to_undo ")
+}
+
+test "a picked path that has no way round leaves the question open" {
+  junctions = "area A\njunction a 1 A\njunction b 2 B\njunction c 1 C\njunction d 3 D\n"
+  var rider = Dialogue(sample.parse(junctions + "path a b 5\npath b c 5\npath c d 5\npath d b 5"))
+  for line in ["1 2 1 3", "pick 1", "yes", "closed 1 2"] { _ = rider.say(line) }
+  expect rider.say("pick 1").starts_with("closed 1 A (A) to 2 B (A)\nERR blocked ")
+  expect rider.say("pick 2").starts_with("closed 2 B (A) to 1 C (A)\ndetour 2 3\n")
+}
+
+test "a refused report changes nothing" {
+  expect first_answer("closed").starts_with("ERR not_riding ")
+
+  var rider = after(["56 78 90", "yes"])
+  expect rider.say("closed 78").starts_with("ERR unknown ")
+  expect rider.say("closed 78 1000").starts_with("ERR bad_number ")
+  expect rider.say("closed 34 56").starts_with("ERR not_ahead ")
+  expect rider.say("closed 78 90").contains("\ndetour 78 77 64 90\n")
+  expect rider.say("closed 64 90") == """
+    closed 64 't Goy (Kromme Rijn) to 90 Werkhoven (Kromme Rijn)
+    ERR blocked That path is closed, and there's no way round it.
+    """
+  expect rider.say("next").ends_with("NEXT 78 77 64 (16300 m to the finish)")
+  expect rider.say("undo").ends_with("NEXT 78 90 (5900 m to the finish)")
+}
+
+test "an open question is the first reason to refuse a report" {
+  var rider = after(["56 78 90"])
+  expect rider.say("closed").starts_with("ERR answer_first ")
+}
+
+test "ten reports may stand, from this ride or earlier ones" {
+  // Eleven ways lead from 100 to 200, each longer than the one before.
+  ways = List.filled_by(11, i => "junction {i} {i} J\npath a {i} {i + 1}\npath {i} b 50\n")
+  var rider = Dialogue(sample.parse("area A\njunction a 100 A\njunction b 200 B\n{ways.join("")}"))
+  for line in ["100 0 200", "yes"] { _ = rider.say(line) }
+  for i in 1..=10 {
+    expect rider.say("closed").contains("\ndetour 100 {i} 200\n")
+  }
+
+  // An eleventh would have no way round, either.
+  expect rider.say("closed").starts_with("ERR too_many_closures ")
+  expect rider.say("closed 100 0").starts_with("ERR not_ahead ")
+
+  _ = rider.say("undo")
+  expect rider.say("closed").contains("\ndetour 100 10 200\n")
+  for line in ["100 0 200", "yes"] { _ = rider.say(line) }
+  expect rider.say("closed").starts_with("ERR too_many_closures ")
+}
+
+test "help explains both ways to report a path" {
+  expect first_answer("help").contains(each("\nhelp closed  ", "\nhelp closed 34 56 "))
+}
+
 // ## While a question is open
 
 // A rider with a sign to take back, who has been asked each kind of question.
 fn asked_on_a_ride() -> Dialogue {
-  rider = after(["35 56 57 79", "yes", "56", each("12 34 56", "79 12 34", "77")])
+  (route, line) = each(
+    ("35 56 57 79", "12 34 56"),
+    ("35 56 57 79", "79 12 34"),
+    ("35 56 57 79", "77"),
+    ("35 56 57 79 12 34 12 79 78 56 34 12", "closed 12 34"),
+  )
+  rider = after([route, "yes", "56", line])
   expect rider.question is not none and not rider.earlier_rides.is_empty()
   rider
 }
 
 test "signs, reports and undo wait until the question is dropped" {
   var rider = asked_on_a_ride()
-  for line in ["undo", "57", "at 57", "closed"] {
+  for line in ["undo", "57", "at 57", "closed", "closed 1 2"] {
     expect rider.say(line).starts_with("ERR answer_first ")
   }
 

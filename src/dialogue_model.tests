@@ -48,7 +48,7 @@ pub fn Model.respond(edit self, request: Request, listed: [Position]) -> Text {
     }
     (:sign(_) | :undo, _) => fail Refusal.answer_first
     (:next, _) => @progress(@current())
-    (:closed, _) => panic("reports aren't modeled yet")
+    (:closed(_), _) => panic("reports aren't modeled yet")
     (:places(_) | :help | :quit, _) => panic("these have no state to model")
   }
 }

@@ -25,12 +25,16 @@ pub fn CyclePath.joins(self, from: JunctionId, to: JunctionId) -> Bool {
 // The step from one junction to the next, by whichever path directly joins them.
 pub data Crossing { from: JunctionId, to: JunctionId }
 
+pub fn Crossing.joins(self, a: JunctionId, b: JunctionId) -> Bool {
+  (@from == a and @to == b) or (@from == b and @to == a)
+}
+
 // The paths that one rider has reported closed. They're kept apart from the network, which every
 // rider shares. Each closes every path that directly joins its junctions, both ways.
 pub data Reports { paths: List<Crossing> = [] }
 
 pub fn Reports.close(self, from: JunctionId, to: JunctionId) -> Bool {
-  @paths.has(Crossing { from, to }) or @paths.has(Crossing { from: to, to: from })
+  @paths.any(path => path.joins(from, to))
 }
 
 pub fn Reports.allow(self, walk: [JunctionId]) -> Bool {

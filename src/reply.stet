@@ -1,7 +1,7 @@
 // The words of each reply. Its last line begins with a word in capitals, and no other line does.
 import ./detour { Blocked, Detour }
 import ./fit { Fit, Visit }
-import ./network { JunctionId, Network }
+import ./network { Crossing, JunctionId, Network }
 import ./proposal { Proposal }
 import ./refusal { Refusal }
 import ./ride { Position, Ride }
@@ -19,6 +19,7 @@ pub const help = """
   help no                drops the question
   help at N, or just N   reports the sign in front of you
   help closed            reports that the path to your next junction is closed, and goes round it
+  help closed 34 56      does the same for the path between those numbers, anywhere ahead
   help next              repeats the next few numbers
   help undo              takes back the last sign or closure that you reported
   help where N           lists the junctions that have a number
@@ -171,6 +172,15 @@ pub fn which_position(ride: Ride, options: [Position]) -> Text {
   }
 
   text + "CHOOSE Where are you?\n"
+}
+
+pub fn which_path(network: Network, options: [Crossing]) -> Text {
+  var text = ""
+  for index, option in options {
+    text.add("pick {index + 1}: {place(network, option.from)} to {place(network, option.to)}\n")
+  }
+
+  text + "CHOOSE Which path is closed?\n"
 }
 
 // ## Naming junctions

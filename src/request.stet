@@ -2,6 +2,7 @@
 import ./fit { AreaName, Numbers, Scribble }
 import ./network { Number, parse_number }
 import ./refusal { Refusal }
+import ./ride { PathName }
 
 const separators = ascii_set(",->")
 
@@ -11,7 +12,7 @@ pub type Request =
   | yes
   | no
   | sign(Number)
-  | closed
+  | closed(PathName)
   | next
   | undo
   | places(Number)
@@ -28,7 +29,8 @@ pub fn parse(line: [u8]) -> Request {
     ["yes"] => :yes
     ["no"] => :no
     ["at", word] => :sign(number_from(word))
-    ["closed"] => :closed
+    ["closed"] => :closed(:in_front)
+    ["closed", a, b] => :closed(:between(number_from(a), number_from(b)))
     ["next"] => :next
     ["undo"] => :undo
     ["where", word] => :places(number_from(word))

@@ -15,6 +15,12 @@ expect parse("12 3o") fails :bad_number
 expect parse("12 1000") fails :bad_number
 expect parse("pick 99999999999999999999") fails :no_such_option
 expect parse("yes please") fails :unknown
+expect parse("CLOSED") == :closed(:in_front)
+expect parse("closed 08 12") == :closed(:between(8, 12))
+expect parse("closed 1000") fails :unknown
+expect parse("closed 34-56") fails :unknown
+expect parse("closed 34 56 x") fails :unknown
+expect parse("closed x 56") fails :bad_number
 
 test "no line makes the parser panic" (line: List<u8>) {
   _ = parse(line) catch _ { return }

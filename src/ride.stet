@@ -205,6 +205,30 @@ pub fn Ride.rejoin_limit(self, links_strayed: Size) -> Size {
   limit
 }
 
+// ## Reported closures
+
+// How a rider says which path is closed.
+pub type PathName = in_front | between(Number, Number)
+
+// The paths ahead that a name may mean, in the order and direction that they'd first be ridden.
+pub fn Ride.paths_named(self, name: PathName) -> List<Crossing> {
+  var paths = List<Crossing>()
+  for links in 0..@ahead.links.size {
+    (from, to) = (@ahead.junctions[links], @ahead.junctions[links + 1])
+    signs = (@ahead.network.number_of(from), @ahead.network.number_of(to))
+    is_named = match name {
+      :in_front => links == 0
+      :between(a, b) => signs == (a, b) or signs == (b, a)
+    }
+
+    if is_named and not paths.any(path => path.joins(from, to)) {
+      paths.push(Crossing { from, to })
+    }
+  }
+
+  paths
+}
+
 // The ride as it goes on once a path is reported closed, and the detours that it then takes.
 pub fn Ride.diverted(self, closed: Crossing) -> (Ride, List<Detour>) {
   network = @ahead.network
