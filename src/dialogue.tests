@@ -634,7 +634,17 @@ fn draw_line(edit rng: random.Rng, last_reply: Str) -> Text {
   numbers = List.filled_by(2 + rng.below(7), _ => "{small_world.draw_number(edit rng)}")
   (string, sign, pick) = (numbers.join(" "), numbers[0], "pick {1 + rng.below(3)}")
   if rng.below(4) == 0 {
-    lines: List<Text> = [string, sign, pick, "yes", "no", "next", "undo"]
+    lines: List<Text> = [
+      string,
+      sign,
+      pick,
+      "yes",
+      "no",
+      "next",
+      "undo",
+      "closed",
+      "closed {sign} {numbers[1]}",
+    ]
     return lines[rng.below(lines.size)]
   }
 
@@ -728,4 +738,88 @@ test "however long a ride has been, undo goes back through it as the model does"
   }
 
   expect depths == Set.of(List.filled_by(11, depth => depth))
+}
+
+// ## Reports in generated networks
+
+// Mostly a line that keeps a rider on the move among barriers, and sometimes any line at all.
+fn Dialogue.draw_riding_line(self, edit rng: random.Rng, last_reply: Str) -> Text {
+  if @question is not none { return draw_line(edit rng, last_reply) }
+  ahead = (@ride else return draw_walk(edit rng, @network)).ahead.junctions
+  pair = ahead[rng.below(ahead.size)..].first_items(2)
+  match rng.below(10) {
+    0 => draw_walk(edit rng, @network)
+    1 | 2 => "undo"
+    3 => "closed"
+    4 => "closed {signs_on(@network, [pair[0], pair[pair.size - 1]])}"
+    5 => "closed {signs_on(@network, [pair[pair.size - 1], pair[0]])}"
+    6 => draw_line(edit rng, last_reply)
+    else => "{@network.junctions[rng.below(@network.junctions.size)].number}"
+  }
+}
+
+// The numbers of a walk over any paths, which is sometimes ridden there and back.
+fn draw_walk(edit rng: random.Rng, world: Network) -> Text {
+  path = rng.choice(world.paths) else return "1 2"
+  var walk: List<JunctionId> = [path.a, path.b]
+  for _ in 0..rng.below(9) {
+    walk.push(rng.choice(world.neighbors(walk[walk.size - 1])) else panic("a path leads here"))
+  }
+
+  signs_on(world, if rng.below(4) == 0 { walk + walk.reversed()[1..] } else { walk })
+}
+
+test "whatever a rider reports, the reply is the model's, word for word" {
+  var rng = random.new(11), heard = Set<Text>(), trimmed_while_lost = 0
+  for _ in 0..1000 {
+    world = small_world.draw_untied(edit rng)
+    var rider = Dialogue(world), model = Model(world), said = ""
+    for _ in 0..50 {
+      line = rider.draw_riding_line(edit rng, said)
+      said = rider.say_with(edit model, line)
+      if said.contains("bypass") and said.contains("rejoin") { trimmed_while_lost += 1 }
+      if line.starts_with("closed") { heard.extend(said.words().map(word => "{word}")) }
+    }
+  }
+
+  expect trimmed_while_lost > 100
+  for word in ["detour", "bypass", "rejoin", "Which", "blocked", "not_ahead", "answer_first"] {
+    expect heard.has(word)
+  }
+}
+
+// The junctions that a line names. In a generated network, a name is J and the id.
+fn named_in(line: Str) -> Set<JunctionId> {
+  Set.of(line.words().filter_map(word => JunctionId(try (try word.strip_prefix("J")).to_int())))
+}
+
+test "even among ties, no rider is sent along what they reported, or loses a junction untold" {
+  var rng = random.new(12), reports = 0
+  for _ in 0..1000 {
+    world = small_world.draw_grid(edit rng)
+    var rider = Dialogue(world), said = ""
+
+    // What each sign or report closed, going by the replies.
+    var closures = List<Set<JunctionId>>()
+    for _ in 0..40 {
+      line = rider.draw_riding_line(edit rng, said)
+      before: List<JunctionId> = rider.ride?.ahead.junctions else []
+      said = rider.say(line)
+      now = rider.ride?.ahead.junctions else continue
+      if said.starts_with("closed ") and not said.contains("ERR blocked") {
+        reports += 1
+        closures.push(named_in(said.lines()[0]))
+        told = named_in(said.lines().filter(each => each.starts_with("bypass ")).join(" "))
+        expect before.all(id => now.has(id) or told.has(id))
+        expect now.first() == before.first() and now.last() == before.last()
+      } else if now != before {
+        if line == "undo" { _ = closures.pop() } else { closures.push(Set()) }
+      }
+
+      sent = if rider.question is some(:confirm(offered)) { offered.route.junctions } else { now }
+      for i in 1..sent.size { expect not closures.has(Set.of(sent[i - 1..=i])) }
+    }
+  }
+
+  expect reports > 1000
 }

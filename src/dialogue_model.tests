@@ -5,20 +5,26 @@ import ./fit { Fit, Scribble }
 import ./network { JunctionId, Network }
 import ./refusal { Refusal }
 import ./request { Request }
-import ./ride { Position }
+import ./ride { PathName, Position }
 import ./riding_model { Trip, links_of }
+import ./small_world
 
 type Asked =
   | nothing
   | fits(Scribble, List<Fit>)
   | offer(List<JunctionId>)
   | positions(List<Position>)
+  | paths(List<(JunctionId, JunctionId)>)
 
+type Earlier { world: Frozen<Network>, report_count: Int, trip: Trip }
+
+// A report changes the model's own world, as if its file had closed the path.
 pub type Model {
   world: Frozen<Network>,
+  report_count: Int = 0,
   asked: Asked = :nothing,
   trip: Trip? = none,
-  before_signs: List<Trip> = [],  // latest first
+  history: List<Earlier> = [],  // latest first
 }
 
 pub fn Model.new(world: Frozen<Network>) -> Model { Model { world } }
@@ -31,8 +37,9 @@ pub fn Model.respond(edit self, request: Request, listed: [Position]) -> Text {
       picked = options.get(n - 1) else fail Refusal.no_such_option
       if picked.is_whole { @offer(picked) } else { @search(scribble, picked.junctions()) }
     }
+    (:pick(n), :paths(options)) => @close(options.get(n - 1) else fail Refusal.no_such_option)
     (:pick(n), :positions(options)) => @move_to(options.get(n - 1) else fail Refusal.no_such_option)
-    (:yes, :offer(walk)) => @ride(Trip(walk), [])
+    (:yes, :offer(walk)) => @ride(Trip(@world, walk), [])
     (:pick(_) | :yes, _) | (:no, :nothing) => fail Refusal.not_asked
     (:no, _) => {
       @asked = :nothing
@@ -43,12 +50,14 @@ pub fn Model.respond(edit self, request: Request, listed: [Position]) -> Text {
       @ask_where(options.sorted_by(option => listed.find(option) else listed.size))
     }
     (:undo, :nothing) => {
-      before = @before_signs.first() else fail Refusal.nothing_to_undo
-      @ride(before, copy @before_signs[1..])
+      before = @history.first() else fail Refusal.nothing_to_undo
+      @world = before.world
+      @report_count = before.report_count
+      @ride(before.trip, copy @history[1..])
     }
-    (:sign(_) | :undo, _) => fail Refusal.answer_first
+    (:closed(name), :nothing) => @ask_which(name)
+    (:sign(_) | :closed(_) | :undo, _) => fail Refusal.answer_first
     (:next, _) => @progress(@current())
-    (:closed(_), _) => panic("reports aren't modeled yet")
     (:places(_) | :help | :quit, _) => panic("these have no state to model")
   }
 }
@@ -147,11 +156,16 @@ fn Model.ask_where(edit self, options: [Position]) -> Text {
 fn Model.move_to(edit self, position: Position) -> Text {
   trip = @current()
   moved = trip.moved_to(@world, position) else fail Refusal.no_way_back
-  @ride(moved, if moved == trip { @before_signs } else { [trip] + @before_signs.first_items(9) })
+  @ride(moved, if moved == trip { @history } else { @longer_history() })
 }
 
-fn Model.ride(edit self, trip: Trip, before_signs: [Trip]) -> Text {
-  self = Model { world: @world, trip, before_signs }
+fn Model.longer_history(self) -> List<Earlier> {
+  now = Earlier { world: @world, report_count: @report_count, trip: @current() }
+  [now] + @history.first_items(9)
+}
+
+fn Model.ride(edit self, trip: Trip, history: [Earlier]) -> Text {
+  self = Model { world: @world, report_count: @report_count, trip, history }
   @progress(trip)
 }
 
@@ -165,6 +179,54 @@ fn Model.progress(self, trip: Trip) -> Text {
 
   if ahead.size == 1 { return text + "ARRIVED\n" }
   text + "NEXT {@signs(ahead[1..min(4, ahead.size)])} ({@metres(ahead)} m to the finish)\n"
+}
+
+// ## Reports
+
+fn Model.ask_which(edit self, name: PathName) -> Text {
+  ahead = @current().ahead
+  steps = List.filled_by(ahead.size - 1, i => (ahead[i], ahead[i + 1]))
+  named: List<(JunctionId, JunctionId)> = match name {
+    :in_front => steps.first_items(1)
+    :between(a, b) => steps.filter(((from, to)) => {
+      @signs([from, to]) == "{a} {b}" or @signs([to, from]) == "{a} {b}"
+    })
+  }
+
+  var options = List<(JunctionId, JunctionId)>()
+  for (from, to) in named {
+    if not options.has((to, from)) { options.push_unique((from, to)) }
+  }
+
+  if options.is_empty() { fail Refusal.not_ahead }
+  if @report_count == 10 { fail Refusal.too_many_closures }
+  if options.size == 1 { return @close(options[0]) }
+  @asked = :paths(options)
+
+  var text = ""
+  for i, (from, to) in options { text.add("pick {i + 1}: {@name(from)} to {@name(to)}\n") }
+
+  text + "CHOOSE Which path is closed?\n"
+}
+
+fn Model.close(edit self, ends: (JunctionId, JunctionId)) -> Text {
+  trip = @current()
+  world = small_world.closing(@world, ends.0, ends.1)
+  legs = divert(world, trip.ahead, trip.confirmed.first() == trip.confirmed.last()) catch stuck {
+    return @blocked(stuck.from, stuck.to)
+  }
+
+  // The way back is as many whole legs as it takes to cover the old one.
+  var covered = 0, links_back = 0
+  for leg in legs {
+    if covered < trip.links_back { links_back += leg.now.size - 1 }
+    covered += leg.was.size - 1
+  }
+
+  history = @longer_history()
+  @world = world
+  @report_count += 1
+  @detours(legs) + @ride(Trip { ..trip, ahead: walk_of(legs), links_back }, history)
 }
 
 // ## Words and numbers

@@ -26,7 +26,7 @@ fn draw_round_trip(edit rng: random.Rng, world: Frozen<Network>) -> Ride {
 }
 
 fn Ride.trip(self, confirmed: [JunctionId]) -> Trip {
-  Trip { confirmed, ahead: @ahead.junctions, links_back: @links_back }
+  Trip { ..Trip(@ahead.network, confirmed), ahead: @ahead.junctions, links_back: @links_back }
 }
 
 test "signs place a rider, and ways lead back, just as in the model" {

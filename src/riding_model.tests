@@ -51,15 +51,27 @@ pub fn links_of(world: Network, walk: [JunctionId]) -> List<Int> {
   })
 }
 
-pub data Trip { confirmed: List<JunctionId>, ahead: List<JunctionId>, links_back: Int }
+pub data Trip {
+  confirmed: List<JunctionId>,
+  confirmed_metres: Int,
+  ahead: List<JunctionId>,
+  links_back: Int,
+}
 
-pub fn Trip.new(walk: [JunctionId]) -> Trip { Trip { confirmed: walk, ahead: walk, links_back: 0 } }
+pub fn Trip.new(world: Network, walk: [JunctionId]) -> Trip {
+  Trip {
+    confirmed: walk,
+    confirmed_metres: links_of(world, walk).sum(),
+    ahead: walk,
+    links_back: 0,
+  }
+}
 
 // The places in `ahead` where a way back from this position may end.
 fn Trip.rejoining_points(self, world: Network, position: Position) -> List<Int> {
   left_at = max(position.links_followed, @links_back)
   is_round_trip = @confirmed.first() == @confirmed.last()
-  half = links_of(world, @confirmed).sum() / 2
+  half = @confirmed_metres / 2
   List.filled_by(@ahead.size - left_at, i => left_at + i).filter(at => {
     cut = @ahead[left_at..=at]
     at <= left_at + position.links_strayed + 3

@@ -44,6 +44,22 @@ pub fn draw_untied(edit rng: random.Rng) -> Frozen<Network> {
   Frozen.of(Network(junctions, paths))
 }
 
+// A grid of 4 by 4, where most paths have several equally short ways round.
+pub fn draw_grid(edit rng: random.Rng) -> Frozen<Network> {
+  junctions =
+    List.filled_by(16, i => Junction { number: rng.below(10), name: "J{i}", area: "grid" })
+  var paths = List<CyclePath>()
+  for i in 0..16 {
+    for (other, is_inside) in [(i - 1, i % 4 > 0), (i - 4, i >= 4)] {
+      if not is_inside { continue }
+      (a, b) = (JunctionId(other), JunctionId(i))
+      paths.push(CyclePath { a, b, metres: 100, is_open: rng.below(8) > 0 })
+    }
+  }
+
+  Frozen.of(Network(junctions, paths))
+}
+
 pub fn draw_number(edit rng: random.Rng) -> network.Number { rng.below(5) }
 
 // The network as it would be if its file closed every path that directly joins two junctions.
