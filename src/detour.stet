@@ -22,7 +22,21 @@ spec fn Detour.fits(self, walk: [JunctionId]) -> Bool {
     and walk[end] == @way.finish()
 }
 
-// Each detour stands in for a stretch of its own, which crosses the closed path that it names.
+// The stretch crosses the path that the detour names, and that path is closed.
+spec fn Detour.is_for_closure(
+  self,
+  network: Network,
+  reports: Reports,
+  walk: [JunctionId],
+) -> Bool {
+  Crossing { from, to } = @closed
+  (reports.close(from, to) or not network.paths.any(path => path.is_open and path.joins(from, to)))
+    and any at in @leaves_at..=@leaves_at + @bypassed.size {
+      walk.get(at) == from and walk.get(at + 1) == to
+    }
+}
+
+// Each detour takes a stretch of its own round a closure, and they're in riding order.
 pub spec fn are_for(
   network: Network,
   reports: Reports,
@@ -31,11 +45,7 @@ pub spec fn are_for(
 ) -> Bool {
   every index, detour in detours {
     detour.fits(walk)
-      and (network.open_link(detour.closed.from, detour.closed.to) is none
-        or reports.close(detour.closed.from, detour.closed.to))
-      and (any at in detour.leaves_at..detour.returns_at() {
-        walk[at] == detour.closed.from and walk[at + 1] == detour.closed.to
-      })
+      and detour.is_for_closure(network, reports, walk)
       and every later in index + 1..detours.size { detour.returns_at() <= detours[later].leaves_at }
   }
 }
@@ -51,6 +61,27 @@ pub spec fn spliced(walk: [JunctionId], first: Int, end: Int, detours: [Detour])
     + walk[returns_at..end]
 }
 
+// A walk can be spliced in two parts, as a way back and the rest of its route are.
+pub proof fn parts_join(walk: [JunctionId], meeting: Int, end: Int, detours: [Detour], split: Int) {
+  require 0 <= split <= detours.size
+  claim if spliced(walk, 0, meeting + 1, detours[..split]) is some(head)
+      and (split == 0 or detours[split - 1].leaves_at + detours[split - 1].bypassed.size < meeting)
+      and spliced(walk, meeting, end, detours[split..]) is some(tail) {
+    head.size > 0 and spliced(walk, 0, end, detours) == head[..head.size - 1] + tail
+  }
+
+  if detours[split..].last() is some(last) {
+    parts_join(walk, meeting, last.leaves_at, detours[..detours.size - 1], split)
+  }
+}
+
+// Each junction of `walk` is still in `diverted`, or is listed as bypassed.
+pub spec fn accounts_for(walk: [JunctionId], diverted: [JunctionId], detours: [Detour]) -> Bool {
+  every id in walk {
+    diverted.has(id) or any detour in detours { detour.bypassed.has(id) }
+  }
+}
+
 // A detour for each time that a walk crosses a closed path, in riding order.
 pub fn find(
   network: Frozen<Network>,
@@ -58,10 +89,27 @@ pub fn find(
   walk: [JunctionId],
   is_round_trip: Bool,
 ) -> List<Detour> {
+  claim if succeeds { are_for(network, reports, walk, result) }
+  claim if succeeds {
+    every detour in result { detour.way.is_on(network) }
+  }
+
+  // A round trip loses none of its junctions.
+  claim if succeeds and is_round_trip {
+    every detour in result { detour.bypassed.is_empty() }
+  }
+
   // A walk may cross one path hundreds of times, and each search may cover the whole network.
   var ways = Map<Crossing, Route>()
   var detours = List<Detour>(), at = 0, last_return = 0
   while at + 1 < walk.size {
+    invariant every crossing, way in ways {
+      way.is_on(network) and way.start() == crossing.from and way.finish() == crossing.to
+    }
+
+    invariant are_for(network, reports, walk, detours)
+    invariant last_return <= at and every each in detours { each.returns_at() <= last_return }
+
     (from, to) = (walk[at], walk[at + 1])
     if network.open_link(from, to) is not none and not reports.close(from, to) {
       at += 1
@@ -87,6 +135,10 @@ pub fn find(
 // Drops the links that double back on the walk, but none of the walk's first `last_return`. A later
 // detour needs no such care, since an open link can't retrace a closed one.
 fn Detour.trimmed(self, walk: [JunctionId], last_return: Size) -> Detour {
+  proved require @fits(walk) and last_return <= @leaves_at
+  claim result.fits(walk) and result.closed == @closed and result.way.is_on(@way.network)
+  claim last_return <= result.leaves_at <= @leaves_at and result.returns_at() >= @returns_at()
+
   way = @way.junctions
   var first = 0, leaves_at = @leaves_at
   var last = way.size - 1, returns_at = @returns_at()
@@ -113,8 +165,24 @@ pub fn splice(
   last: Size,
   detours: [Detour],
 ) -> Route {
+  proved require first <= last
+  proved require every detour in detours { detour.fits(walk) and detour.returns_at() <= last }
+  claim result.is_on(network) and reports.allow(result.junctions)
+  claim spliced(walk, first, last + 1, detours) == result.junctions
+
+  // The ends stay put, and no junction is lost without a detour owning up to it.
+  claim result.start() == walk[first] and result.finish() == walk[last]
+  claim accounts_for(walk[first..=last], result.junctions, detours)
+
   var junctions = List<JunctionId>(), at = first
-  for detour in detours {
+  for index, detour in detours {
+    invariant first <= at <= last
+    invariant if at < walk.size {
+      spliced(walk, first, at, detours[..index]) == junctions
+        and (junctions.first() else walk[at]) == walk[first]
+        and accounts_for(walk[first..at], junctions + [walk[at]], detours)
+    }
+
     junctions.extend(walk[at..detour.leaves_at])
     junctions.extend(detour.way.junctions[..detour.way.links.size])
     at = detour.returns_at()

@@ -6,7 +6,7 @@ import ./proposal { Proposal, propose }
 import ./refusal { Refusal }
 import ./reply
 import ./request { Request }
-import ./ride { PathName, Position, Ride }
+import ./ride { PathName, Position, Ride, is_tail }
 import ./route { Route }
 
 const max_undos = 10
@@ -37,6 +37,27 @@ pub type Dialogue {
   claim if @question is some(:which_position(options)) {
     @ride is some(ride) and every option in options { option.belongs_to(ride) }
   }
+
+  // Nor does one about which path is closed, and it's only asked if there's room for the report.
+  claim if @question is some(:which_path(options)) {
+    @ride is some(ride)
+      and ride.reports.paths.size < 10
+      and every option in options { ride.crosses(option) }
+  }
+
+  claim reports_in(@ride).paths.size <= 10
+  claim every ride in @earlier_rides { ride.reports.paths.size <= 10 }
+
+  // An offer avoids the rider's reports, as every ride does.
+  claim if @question is some(:confirm(offered)) { reports_in(@ride).allow(offered.route.junctions) }
+
+spec fn reports_in(ride: Ride?) -> Reports {
+  if ride is some(begun) { begun.reports } else { Reports {} }
+}
+
+spec fn is_report(request: Request, question: Question?) -> Bool {
+  request is :closed(_) or (request is :pick(_) and question is some(:which_path(_)))
+}
 
 spec fn finish_of(ride: Ride?) -> JunctionId? { ride?.ahead.junctions.last() }
 
@@ -69,7 +90,7 @@ pub fn Dialogue.is_planning_step(self, request: Request) -> Bool {
 }
 
 pub fn Dialogue.respond(edit self, request: Request) -> Text {
-  // Only a yes starts a ride, or changes the route that it follows or where it ends.
+  // Only a yes starts a ride, or changes its confirmed route or where it ends.
   claim request is :yes or finish_of(@ride) == finish_of(old @ride)
   claim request is :yes or identical(confirmed_in(@ride), confirmed_in(old @ride))
 
@@ -137,6 +158,35 @@ pub fn Dialogue.respond(edit self, request: Request) -> Text {
             @ride is some(moved) and moved.ahead.junctions == ride.ahead.junctions[links..]
           }
       }
+    }
+  }
+
+  // After any way back, the rider follows the rest of their route, which only a report diverts.
+  claim if request is not :yes | :undo and not is_report(request, old @question) {
+    if old @ride is some(before) {
+      @ride is some(ride) and is_tail(ride.on_route(), before.on_route())
+    }
+  }
+
+  // Reports stand through everything but an undo.
+  claim if request is not :undo and not is_report(request, old @question) {
+    reports_in(@ride) == reports_in(old @ride)
+  }
+
+  // The reply to a report is the one for that path, and any path that's listed can be picked.
+  claim every Dialogue.close returned text { succeeds and result == text }
+  claim if request is :pick(choice)
+      and old @question is some(:which_path(options))
+      and 1 <= choice <= options.size {
+    Dialogue.close called
+  }
+
+  // A path is only closed if the rider picked it, or their words fit no other.
+  claim before Dialogue.close(_, path) {
+    match (request, old @question) {
+      (:pick(choice), some(:which_path(options))) => options.get(choice - 1) == path
+      (:closed(name), none) => old @ride is some(ride) and ride.are_named(name, [path])
+      else => false
     }
   }
 
@@ -278,6 +328,23 @@ fn Dialogue.move_to(edit self, position: Position) -> Text {
 }
 
 fn Dialogue.report_closure(edit self, name: PathName) -> Text {
+  // The first refusal that applies is given. If none does, the rider is asked or the path closed.
+  claim if old @question is not none {
+    fails :answer_first
+  } else if old @ride is some(ride) {
+    if ride.are_named(name, []) {
+      fails :not_ahead
+    } else if ride.reports.paths.size == 10 {
+      fails :too_many_closures
+    } else if @question is some(:which_path(options)) {
+      succeeds and ride.are_named(name, options) and identical(@ride, old @ride)
+    } else {
+      succeeds and last Dialogue.close returned text and result == text
+    }
+  } else {
+    fails :not_riding
+  }
+
   if @question is not none { fail Refusal.answer_first }
   ride = @ride else fail Refusal.not_riding
   options = ride.paths_named(name)
@@ -289,6 +356,21 @@ fn Dialogue.report_closure(edit self, name: PathName) -> Text {
 }
 
 fn Dialogue.close(edit self, path: Crossing) -> Text {
+  proved require @ride is some(current)
+    and current.crosses(path)
+    and current.reports.paths.size < 10
+
+  // The ride is diverted and the reply lists every detour, or else nothing changes.
+  claim if last Ride.diverted returned (ride, detours) {
+    old @ride is some(before)
+      and before.is_diverted_to(ride, path, detours)
+      and @ride is some(now)
+      and identical(now, ride)
+      and result == reply.detour_list(detours) + reply.progress(ride)
+  } else {
+    Ride.diverted called and identical(self, old self)
+  }
+
   ride = @ride else panic("a path comes from a ride")
   (diverted, detours) = ride.diverted(path) catch closure {
     return reply.blocked(@network, closure)
@@ -313,7 +395,7 @@ fn Dialogue.undo(edit self) -> Text {
 
 fn Dialogue.continue_on(edit self, ride: Ride) -> Text {
   proved require every earlier in @earlier_rides { is_same_trip(earlier, ride) }
-  proved require ride.ahead.is_on(@network)
+  proved require ride.ahead.is_on(@network) and ride.reports.paths.size <= 10
 
   @ride = ride
   @question = none

@@ -37,7 +37,7 @@ pub fn Reports.close(self, from: JunctionId, to: JunctionId) -> Bool {
   @paths.any(path => path.joins(from, to))
 }
 
-pub fn Reports.allow(self, walk: [JunctionId]) -> Bool {
+pub spec fn Reports.allow(self, walk: [JunctionId]) -> Bool {
   every i in 1..walk.size { not @close(walk[i - 1], walk[i]) }
 }
 

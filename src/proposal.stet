@@ -12,14 +12,27 @@ pub spec fn Proposal.is_on(self, network: Network) -> Bool {
 
 pub fn propose(network: Frozen<Network>, reports: Reports, visits: [Visit]) -> Proposal {
   require not visits.is_empty()
-  claim if succeeds { result.is_on(network) }
+  spec fitted = visits.map(visit => visit.junction)
+  claim if succeeds {
+    result.is_on(network) and reports.allow(result.route.junctions)
+  }
 
   // The route is the fit's own, apart from the detours that are listed.
   claim if succeeds {
     result.visits == visits
-      and detour.are_for(network, reports, visits.map(visit => visit.junction), result.detours)
-      and result.route.junctions
-        == detour.spliced(visits.map(visit => visit.junction), 0, visits.size, result.detours)
+      and detour.are_for(network, reports, fitted, result.detours)
+      and detour.spliced(fitted, 0, fitted.size, result.detours) == result.route.junctions
+  }
+
+  // Trimming moves neither end, owns up to all that it leaves out, and spares a round trip.
+  claim if succeeds {
+    result.route.start() == fitted.first()
+      and result.route.finish() == fitted.last()
+      and detour.accounts_for(fitted, result.route.junctions, result.detours)
+  }
+
+  claim if succeeds and fitted.first() == fitted.last() {
+    every each in result.detours { each.bypassed.is_empty() }
   }
 
   walk = visits.map(visit => visit.junction)

@@ -114,6 +114,8 @@ pub fn detour_list(detours: [Detour]) -> Text {
 }
 
 fn detour_lines(detour: Detour) -> Text {
+  claim every id in detour.bypassed { result.contains(bypass_line(detour.way.network, id)) }
+
   network = detour.way.network
   var text = closed_line(network, detour.closed.from, detour.closed.to)
   text.add("detour {numbers(network, detour.way.junctions)}\n")

@@ -22,6 +22,9 @@ pub type Ride {
   // Whatever its ways back and detours, it ends where the confirmed route does.
   claim @ahead.finish() == @confirmed.finish()
 
+  // The rider is never sent along a path that they've reported.
+  claim @reports.allow(@ahead.junctions)
+
 // What's left to ride of the confirmed route, with the detours that reports have put in it.
 pub spec fn Ride.on_route(self) -> [JunctionId] { @ahead.junctions[@links_back..] }
 
@@ -32,7 +35,7 @@ spec fn Ride.may_cut_to(self, links: Int) -> Bool {
   not @is_round_trip() or 2 * @ahead.links[@links_back..links].sum() <= @confirmed.links.sum()
 }
 
-spec fn is_tail(tail: [JunctionId], whole: [JunctionId]) -> Bool {
+pub spec fn is_tail(tail: [JunctionId], whole: [JunctionId]) -> Bool {
   tail.size <= whole.size and tail == whole[whole.size - tail.size..]
 }
 
@@ -46,6 +49,8 @@ pub spec fn Position.belongs_to(self, ride: Ride) -> Bool {
 }
 
 pub fn Ride.new(take route: Route, take reports: Reports) -> Ride {
+  proved require reports.allow(route.junctions)
+
   round_trip_metres = if route.start() == route.finish() { route.metres() } else { none }
   Ride { confirmed: proof_only(route), round_trip_metres, reports, ahead: route }
 }
@@ -71,7 +76,7 @@ pub fn Ride.advanced(self, links: Size) -> Ride {
   require links <= @ahead.links.size
   claim result.ahead.finish() == @ahead.finish()
   claim result.ahead.is_on(@ahead.network)
-  claim identical(result.confirmed, @confirmed)
+  claim identical(result.confirmed, @confirmed) and result.reports == @reports
 
   Ride {
     ahead: @ahead.after(links),
@@ -90,6 +95,7 @@ pub fn Ride.moved_to(self, position: Position) -> Ride? {
   claim if result is some(moved) { moved.ahead.finish() == @ahead.finish() }
   claim if result is some(moved) { moved.ahead.is_on(@ahead.network) }
   claim if result is some(moved) { identical(moved.confirmed, @confirmed) }
+  claim if result is some(moved) { moved.reports == @reports }
 
   // A rider who hasn't strayed just carries on.
   claim if position.links_strayed == 0 {
@@ -138,6 +144,7 @@ fn Ride.rejoined(self, from: JunctionId, links_strayed: Size) -> Ride? {
   claim if result is some(moved) { moved.ahead.finish() == @ahead.finish() }
   claim if result is some(moved) { moved.ahead.is_on(@ahead.network) }
   claim if result is some(moved) { identical(moved.confirmed, @confirmed) }
+  claim if result is some(moved) { moved.reports == @reports }
   claim if result is some(moved) { may_rejoin(@on_route(), links_strayed, moved.on_route()) }
   claim if result is some(moved) { @may_cut_to(@ahead.junctions.size - moved.on_route().size) }
 
@@ -159,7 +166,7 @@ fn Ride.with_way_back(self, way: [JunctionId]) -> Ride {
   claim way.first() == result.ahead.start()
   claim result.ahead.finish() == @ahead.finish()
   claim result.ahead.is_on(@ahead.network)
-  claim identical(result.confirmed, @confirmed)
+  claim identical(result.confirmed, @confirmed) and result.reports == @reports
   claim @on_route().find(way[way.size - 1]) is some(at) and result.on_route() == @on_route()[at..]
 
   way_back =
@@ -210,8 +217,40 @@ pub fn Ride.rejoin_limit(self, links_strayed: Size) -> Size {
 // How a rider says which path is closed.
 pub type PathName = in_front | between(Number, Number)
 
+// Whether a name fits the path that starts this many links ahead.
+pub spec fn Ride.is_named(self, name: PathName, links: Int) -> Bool {
+  if not 0 <= links < @ahead.links.size { return false }
+  (network, from, to) = (@ahead.network, @ahead.junctions[links], @ahead.junctions[links + 1])
+  :between(a, b) = name else return links == 0
+  (network.shows(from, a) and network.shows(to, b))
+    or (network.shows(from, b) and network.shows(to, a))
+}
+
+pub spec fn Ride.crosses_at(self, path: Crossing, links: Int) -> Bool {
+  0 <= links < @ahead.links.size
+    and path.joins(@ahead.junctions[links], @ahead.junctions[links + 1])
+}
+
+pub spec fn Ride.crosses(self, path: Crossing) -> Bool {
+  any links in 0..@ahead.links.size { @crosses_at(path, links) }
+}
+
+// These are all the paths ahead that the name fits, and no others.
+pub spec fn Ride.are_named(self, name: PathName, paths: [Crossing]) -> Bool {
+  (every path in paths {
+    any links in 0..@ahead.links.size { @is_named(name, links) and @crosses_at(path, links) }
+  })
+    and every links in 0..@ahead.links.size {
+      if @is_named(name, links) {
+        any path in paths { @crosses_at(path, links) }
+      }
+    }
+}
+
 // The paths ahead that a name may mean, in the order and direction that they'd first be ridden.
 pub fn Ride.paths_named(self, name: PathName) -> List<Crossing> {
+  claim @are_named(name, result)
+
   var paths = List<Crossing>()
   for links in 0..@ahead.links.size {
     (from, to) = (@ahead.junctions[links], @ahead.junctions[links + 1])
@@ -229,8 +268,32 @@ pub fn Ride.paths_named(self, name: PathName) -> List<Crossing> {
   paths
 }
 
+// A report closes one more path, moves neither the rider nor their finish, and leaves out only the
+// junctions that its detours list, of which a round trip has none.
+pub spec fn Ride.is_diverted_to(self, after: Ride, closed: Crossing, detours: [Detour]) -> Bool {
+  after.reports.paths == @reports.paths + [closed]
+    and after.ahead.start() == @ahead.start()
+    and after.ahead.finish() == @ahead.finish()
+    and detour.accounts_for(@ahead.junctions, after.ahead.junctions, detours)
+    and if @is_round_trip() {
+      every each in detours { each.bypassed.is_empty() }
+    }
+}
+
 // The ride as it goes on once a path is reported closed, and the detours that it then takes.
 pub fn Ride.diverted(self, closed: Crossing) -> (Ride, List<Detour>) {
+  claim if succeeds { @is_diverted_to(result.0, closed, result.1) }
+  claim if succeeds {
+    result.0.ahead.is_on(@ahead.network) and identical(result.0.confirmed, @confirmed)
+  }
+
+  // It's the same ride, apart from a detour for each crossing.
+  claim if succeeds {
+    (after, taken) = result
+    detour.are_for(@ahead.network, after.reports, @ahead.junctions, taken)
+      and detour.spliced(@ahead.junctions, 0, @ahead.junctions.size, taken) == after.ahead.junctions
+  }
+
   network = @ahead.network
   walk = @ahead.junctions
   reports = Reports { paths: @reports.paths + [closed] }
@@ -241,6 +304,7 @@ pub fn Ride.diverted(self, closed: Crossing) -> (Ride, List<Detour>) {
   meeting = if split == 0 { @links_back } else { max(@links_back, detours[split - 1].returns_at()) }
   way_back = detour.splice(network, reports, walk, 0, meeting, detours[..split])
   rest = detour.splice(network, reports, walk, meeting, walk.size - 1, detours[split..])
+  proof detour.parts_join(walk, meeting, walk.size, detours, split)
   ride = Ride {
     ahead: way_back.followed_by(rest),
     links_back: way_back.links.size,

@@ -36,7 +36,15 @@ pub fn Route.avoiding(
   reports: Reports,
   junctions: [JunctionId],
 ) -> Route? {
-  if reports.allow(junctions) { Route.along(network, junctions) } else { none }
+  claim if result is some(route) {
+    route.junctions == junctions and route.is_on(network) and reports.allow(junctions)
+  }
+
+  for i in 1..junctions.size {
+    if reports.close(junctions[i - 1], junctions[i]) { return none }
+  }
+
+  Route.along(network, junctions)
 }
 
 pub fn Route.start(self) -> JunctionId { @junctions[0] }
@@ -61,6 +69,7 @@ pub fn Route.after(self, count: Size) -> Route {
 // The part from `first` to `last` links along it.
 pub fn Route.between(self, first: Size, last: Size) -> Route {
   require first <= last <= @links.size
+  claim result.junctions == @junctions[first..=last] and result.is_on(@network)
 
   Route { network: @network, junctions: @junctions[first..=last], links: @links[first..last] }
 }
