@@ -54,7 +54,9 @@ fn time_to_answer(rider: net.Conn, line: Str) -> Duration {
 // Whatever fills a line, it can't cost much more than the longest string does.
 fn check_costly_lines(rider: net.Conn, longest: Str) {
   allowed = time_to_answer(rider, longest) * 2
-  for start in ["1 2 ", "1 2 in ", "1 2 in Grid", "pick ", "at ", "where "] {
+  for start in [
+    "1 2 ", "1 2 in ", "1 2 in Grid", "pick ", "at ", "where ", "closed ", "closed 1 ",
+  ] {
     for filler in ["0", "x", " x", ",", "é", "\u{301}\u{316}", "\u{2003}"] {
       line = start + filler.repeat(2000 / filler.size)
       took = time_to_answer(rider, line)
@@ -103,6 +105,45 @@ fn check_round_trip(rider: net.Conn, route: [Int]) {
   expect_reply(rider, "having left your route at {route[0]} with {links * link_metres} m to go")
 }
 
+// Reports as many paths of the first row as may stand, and takes them all back.
+fn check_reports(rider: net.Conn, route: [Int]) {
+  send(rider, spaced(route))
+  expect_reply(rider, "CONFIRM")
+
+  // Each detour is three sides of a square.
+  links = route.size - 1
+  for count in 0..=10 {
+    at = 5 * count
+    send(rider, if count == 0 { "yes" } else { "closed {route[at]} {route[at + 1]}" })
+
+    // The next path may happen to have the same two numbers.
+    if route[at + 2] == route[at] {
+      expect_reply(rider, "CHOOSE Which path is closed?")
+      send(rider, "pick 1")
+    }
+
+    expect_reply(rider, "({(links + 2 * count) * link_metres} m ")
+  }
+
+  send(rider, "closed")
+  expect_reply(rider, "ERR too_many_closures")
+  for count in reverse 0..10 {
+    send(rider, "undo")
+    expect_reply(rider, "({(links + 2 * count) * link_metres} m ")
+  }
+}
+
+// Reports a path that nearly every link of the longest string crosses.
+fn check_many_crossings(rider: net.Conn, route: [Int]) {
+  to_and_fro = List.filled_by(190, i => route[5 - i % 2])
+  send(rider, spaced(route[..5] + to_and_fro + route[..4].reversed()))
+  expect_reply(rider, "CONFIRM")
+  send(rider, "yes")
+  expect_reply(rider, "({198 * link_metres} m ")
+  send(rider, "closed {route[4]} {route[5]}")
+  expect_reply(rider, "({(198 + 2 * 190) * link_metres} m ")
+}
+
 fn main() {
   var rng = random.new(1)
   numbers = List.filled_by(side * side, _ => 1 + rng.below(99))
@@ -140,7 +181,7 @@ fn main() {
   }
 
   expect_no_wait(riders[1..], spaced(scribble), () => {
-    for line in ["pick 1", "next", "undo", "{route[4]}"] {
+    for line in ["pick 1", "next", "undo", "{route[4]}", "closed", "undo"] {
       send(riders[0], line)
       expect_reply(riders[0], "NEXT")
     }
@@ -161,6 +202,8 @@ fn main() {
 
   check_costly_lines(riders[0], spaced(scribble))
   check_round_trip(riders[0], route[..side - 1] + route[side + 1..] + route[..1])
+  check_reports(riders[0], route)
+  check_many_crossings(riders[0], route)
 
   // On Windows, :term is a kill.
   stopped = exec.stop(server, :term, 10s)
