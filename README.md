@@ -1,5 +1,5 @@
 # Cycle Junction Number Guide
-A TCP server that turns a cyclist's scribbled junction numbers into a real route. It repairs skipped and mistyped numbers, asks when they fit several places, goes round closed paths, and leads a lost rider back.
+A TCP server that turns a cyclist's scribbled junction numbers into a real route. It repairs skipped and mistyped numbers, asks when they fit several places, goes round paths that are closed or reported so, and leads a lost rider back.
 
     stet build
     tmp/main --listen 127.0.0.1:7000 --network sample-network.txt
@@ -41,12 +41,30 @@ Connect with any line client, such as `nc 127.0.0.1 7000`. Here `>` marks what t
 | `yes` | Confirm the route on offer, and start riding |
 | `no` | Drop the question |
 | `at 34`, or `34` | Report the sign in front of you |
+| `closed` | Report that the path to your next junction is closed, and go round it |
+| `closed 34 56` | Do that for the path between two numbers that follow each other, in either order, in what's left of your ride |
 | `next` | Repeat the next three numbers |
-| `undo` | Take back the last sign, and then the one before it, up to ten |
+| `undo` | Take back the last sign or `closed`, and then the one before it, up to ten |
 | `where 12` | List the junctions that have a number |
 | `help`, `quit` | List the commands, or leave |
 
 A request is one line of UTF-8, of up to 2,048 bytes. A reply ends with the one line that begins in capitals: `HELLO`, `CHOOSE`, `CONFIRM`, `NEXT`, `ARRIVED`, `OK`, `BYE`, or `ERR` with a code and a sentence. There's no sign-in, and a ride lasts as long as its connection. NOTES.md has the finer rules.
+
+## Closed paths
+A report needs no `yes`, and doesn't move you. Here the rider has just confirmed `12 34 56 78 90`.
+
+    > closed 56 34
+    closed 34 Amelisweerd (Kromme Rijn) to 56 Bunnik (Kromme Rijn)
+    detour 12 35 56
+    bypass 34 Amelisweerd (Kromme Rijn)
+    at 12 Utrecht (Kromme Rijn)
+    NEXT 35 56 78 (12750 m to the finish)
+
+**The reply starts from your last reported sign,** and so does the path that a bare `closed` means. If you've ridden on since, report the sign where you are first. If two paths ahead have your numbers, you're asked which.
+
+Each time that your ride would cross the path, it gets a detour, as an offer does. That's the shortest open way between the path's ends, trimmed where it doubles back on the links just before and after it. A `bypass` line names each junction that this leaves out. Nothing else is shortened, so **a detour needn't be the shortest way to your finish.** A round trip's detours are never trimmed. If there's no way round, the report is refused and nothing changes.
+
+Up to ten reports may stand. They last as long as your connection, and all your offers, detours and ways back avoid them. They never affect another rider. `undo` reopens a path if its report is among your last ten signs and reports since `yes`. To be rid of an older one, connect again.
 
 ## The network file
     # A comment has a line to itself.
@@ -65,7 +83,8 @@ With 10,000 junctions, a usual string takes a millisecond or two to fit, and the
 ## Limits
 - **An expected number is always believed.** A sign that's the last one reported, or one of the next three, gets no question, on a round trip too. So a rider at another junction with that number is misplaced. On the sample's `12 35 57 79 12`, one who reports nothing until Doorn is told that they're still in Utrecht.
 - **A lost rider picks only among the near junctions** with that number, and theirs may not be one. They're taken to have left the route where they were last seen or where it's nearest, so between the arms of a horseshoe they may be sent back to the one that they've ridden.
-- **The network is read once,** at the start. A new closure takes a restart, which ends every ride.
+- **The network is read once,** at the start. A new closure for all riders takes a restart, which ends every ride.
+- **Detours have no limit on their length,** and other riders wait while a sign or a report is answered. That's usually a millisecond or two, but about half a second for a ride that detours have made two million links long.
 
 If you're misplaced, the `at` line names a junction that you aren't at. Type `undo` if that sign moved you, or `no` if you're asked and no option is right. Then report the next sign that you come to. Or start afresh from where you are: type the numbers from there on, with `in` and the area if need be, and then `yes`.
 
@@ -76,19 +95,21 @@ The proofs cover each request that gets an answer. They don't rule out a panic, 
 - **Distance.** The total that's printed for an offer, or for a ride in `NEXT`, is exactly the sum of that route's links. That `NEXT` is about the rider's current ride is only tested.
 - **Ties.** When the search finds several fits, the rider is asked, and each is listed. A fit is offered only if the rider picked it or the search found no other, and picking a whole fit offers it unless it's found to be blocked. That the search finds every tie, and where an option with `...` leads, are only tested.
 - **Names.** No two junctions of the loaded network have a number, name and area that print alike. That each option shows those, that a good file is accepted, and which lines a refusal names, are only tested.
-- **Changes.** Undoing a whole fit's repairs gives back the numbers that were searched for. The route on offer is that fit, with a detour for exactly those steps that have no open path. The offer lists every repair and detour, in words that are only tested.
-- **Confirming.** Only `yes` starts a ride, or changes its confirmed route or where it ends. It's accepted exactly when a route is on offer, and the ride is then that route. Signs and `undo` are refused while a question is open.
+- **Changes.** Undoing a whole fit's repairs gives back the numbers that were searched for. The route on offer is that fit, apart from its detours. The offer lists every repair, detour and bypassed junction, in words that are only tested.
+- **Detours.** In an offer or after a report, each detour replaces a stretch of its own, which crosses the closed path that it names, and nothing else changes. The route starts and ends where it did. Every junction that it loses is listed as bypassed, and a round trip loses none. That a detour starts as the shortest way, how far it's trimmed, that one is found whenever there is one, and where a way back then rejoins, are only tested.
+- **Reports.** No offer or ride, detours and ways back included, takes a path while the rider's report of it stands. This rests on a check at run time too. A report closes only a path ahead that the rider picked, or the only one that their words fit. Only `undo` takes one away, and at most ten stand. `answer_first`, `not_riding`, `not_ahead` and `too_many_closures` are given in that order, exactly when they apply, and a refused or blocked report changes nothing. The order of the paths to pick from, and that reports never affect another rider, are only tested.
+- **Confirming.** Only `yes` starts a ride, or changes its confirmed route or where it ends. It's accepted exactly when a route is on offer, and the ride is then that route. Signs, reports and `undo` are refused while a question is open.
 - **Signs.** After a sign, the ride goes on from a junction that shows that number, and from the one that the rider picked if they were asked. A rider who kept to the route is put where they are, or can pick that, unless the sign has the number last reported or one of the next three. Which junction such a sign means, and where a rider who strayed is and left the route, are only tested.
-- **Ways back.** A way back rejoins the confirmed route where the rider is taken to have left, or up to three junctions past where they'd have been, and the ride then follows that route to the end. It never rejoins past a point where the route ahead revisits a junction. On a round trip, the stretch of the ride that it leaves out is at most half of the confirmed distance. This rests on a check at run time too. Finding a way back whenever there is one, and asking before an unexpected sign skips more than that half, are only tested.
-- **Undo.** The ride is kept as it was before each of the last ten signs that changed it, until a `yes`. Each `undo` gives back the latest of those exactly, and is refused when none is left. That a repeated sign changes nothing is only tested.
+- **Ways back.** A way back rejoins the confirmed route, as any reports have diverted it, where the rider is taken to have left, or up to three junctions past where they'd have been, and the ride then follows that route to the end. It never rejoins past a point where the route ahead revisits a junction. On a round trip, the stretch of the ride that it leaves out is at most half of the confirmed distance. This rests on a check at run time too. Finding a way back whenever there is one, and asking before an unexpected sign skips more than that half, are only tested.
+- **Undo.** The ride, with its reports, is kept as it was before each of the last ten signs and reports that changed it, until a `yes`. Each `undo` gives back the latest of those exactly, and is refused when none is left. That a repeated sign changes nothing is only tested.
 
 ## What's checked at run time
-The searches for shortest ways aren't proved. On every call, each way is checked to begin and end where it should, and each route to follow open paths. The proof is that no answer can skip those checks.
+The searches for shortest ways aren't proved. On every call, each way is checked to begin and end where it should, and each route to follow open paths that its rider hasn't reported. The proof is that no answer can skip those checks.
 
 ## What's only tested
 Three slow models are compared with the code, in small generated networks:
 - One tries every walk, to check that a string gets the fewest repairs, and that every equally good fit can be reached. The longest strings have examples instead.
 - One tries every way, to check where a sign places a rider, and which way back they get, on round trips too. No two ways in its networks are equally long, since no rule chooses between those.
-- One holds whole conversations, to check the replies word for word, that a detour is the shortest, when a route is blocked, and what `no` and `undo` do.
+- One holds whole conversations, to check the replies word for word, that a detour starts as the shortest and how it's trimmed, when a route is blocked, and what `closed`, `no` and `undo` do.
 
-Generated files test which repeated paths and junctions are refused. Examples test the rest of reading the file, the commands, the line limit and each timeout, shutdown, and many riders at once. On 10,000 junctions, a script checks that an oddly filled line costs no more than twice the longest string, and that riding doesn't wait for other people's fits.
+Generated files test which repeated paths and junctions are refused. Examples test the rest of reading the file, the commands, the line limit and each timeout, shutdown, and many riders at once, some of them reporting closures. On 10,000 junctions, a script checks that an oddly filled line costs no more than twice the longest string, and that riding doesn't wait for other people's fits.
