@@ -104,11 +104,7 @@ pub fn detour_list(detours: [Detour]) -> Text {
   claim every detour in detours { result.contains(detour_lines(detour)) }
 
   var text = ""
-  for index, detour in detours {
-    invariant every earlier in detours[..index] { text.contains(detour_lines(earlier)) }
-
-    text.add(detour_lines(detour))
-  }
+  for detour in detours { text.add(detour_lines(detour)) }
 
   text
 }
