@@ -96,7 +96,7 @@ The proofs cover each request that gets an answer. They don't rule out a panic, 
 - **Ties.** When the search finds several fits, the rider is asked, and each is listed. A fit is offered only if the rider picked it or the search found no other, and picking a whole fit offers it unless it's found to be blocked. That the search finds every tie, and where an option with `...` leads, are only tested.
 - **Names.** No two junctions of the loaded network have a number, name and area that print alike. That each option shows those, that a good file is accepted, and which lines a refusal names, are only tested.
 - **Changes.** Undoing a whole fit's repairs gives back the numbers that were searched for. The route on offer is that fit, apart from its detours. The offer lists every repair, detour and bypassed junction, in words that are only tested.
-- **Detours.** In an offer or after a report, each detour replaces a stretch of its own, which crosses the closed path that it names, and nothing else changes. The route starts and ends where it did. Every junction that it loses is listed as bypassed, and a round trip loses none. That a detour starts as the shortest way, how far it's trimmed, that one is found whenever there is one, and where a way back then rejoins, are only tested.
+- **Detours.** In an offer or after a report, each crossing of a closed path gets a detour of its own, which names that path, and nothing outside the detours changes. The route starts and ends where it did. Every junction that it loses is listed as bypassed, and a round trip loses none. That a detour starts as the shortest way, how far it's trimmed, that one is found whenever there is one, and where a way back then rejoins, are only tested.
 - **Reports.** No offer or ride, detours and ways back included, takes a path while the rider's report of it stands. This rests on a check at run time too. A report closes only a path ahead that the rider picked, or the only one that their words fit. Only `undo` takes one away, and at most ten stand. `answer_first`, `not_riding`, `not_ahead` and `too_many_closures` are given in that order, exactly when they apply, and a refused or blocked report changes nothing. The order of the paths to pick from, and that reports never affect another rider, are only tested.
 - **Confirming.** Only `yes` starts a ride, or changes its confirmed route or where it ends. It's accepted exactly when a route is on offer, and the ride is then that route. Signs, reports and `undo` are refused while a question is open.
 - **Signs.** After a sign, the ride goes on from a junction that shows that number, and from the one that the rider picked if they were asked. A rider who kept to the route is put where they are, or can pick that, unless the sign has the number last reported or one of the next three. Which junction such a sign means, and where a rider who strayed is and left the route, are only tested.

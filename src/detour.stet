@@ -22,18 +22,23 @@ spec fn Detour.fits(self, walk: [JunctionId]) -> Bool {
     and walk[end] == @way.finish()
 }
 
-// The stretch crosses the path that the detour names, and that path is closed.
+// The stretch crosses just one closed path, which is the one that the detour names.
 spec fn Detour.is_for_closure(
   self,
   network: Network,
   reports: Reports,
   walk: [JunctionId],
 ) -> Bool {
-  Crossing { from, to } = @closed
-  (reports.close(from, to) or not network.paths.any(path => path.is_open and path.joins(from, to)))
-    and any at in @leaves_at..=@leaves_at + @bypassed.size {
-      walk.get(at) == from and walk.get(at + 1) == to
+  end = @leaves_at + @bypassed.size + 1
+  end < walk.size and any at in @leaves_at..end {
+    walk[at] == @closed.from and walk[at + 1] == @closed.to and every i in @leaves_at..end {
+      is_closed(network, reports, walk[i], walk[i + 1]) == (i == at)
     }
+  }
+}
+
+spec fn is_closed(network: Network, reports: Reports, from: JunctionId, to: JunctionId) -> Bool {
+  reports.close(from, to) or not network.paths.any(path => path.is_open and path.joins(from, to))
 }
 
 // Each detour takes a stretch of its own round a closure, and they're in riding order.
@@ -104,7 +109,10 @@ pub fn find(
   var detours = List<Detour>(), at = 0, last_return = 0
   while at + 1 < walk.size {
     invariant every crossing, way in ways {
-      way.is_on(network) and way.start() == crossing.from and way.finish() == crossing.to
+      way.is_on(network)
+        and way.start() == crossing.from
+        and way.finish() == crossing.to
+        and reports.allow(way.junctions)
     }
 
     invariant are_for(network, reports, walk, detours)
@@ -124,6 +132,12 @@ pub fn find(
 
     whole = Detour { closed, way: ways[closed], leaves_at: at, bypassed: [] }
     detour = if is_round_trip { whole } else { whole.trimmed(walk, last_return) }
+    prove every i in detour.leaves_at..at { not is_closed(network, reports, walk[i], walk[i + 1]) }
+    prove every i in at + 1..detour.returns_at() {
+      not is_closed(network, reports, walk[i], walk[i + 1])
+    }
+
+    prove detour.is_for_closure(network, reports, walk)
     last_return = detour.returns_at()
     at = last_return
     detours.push(detour)
@@ -138,6 +152,13 @@ fn Detour.trimmed(self, walk: [JunctionId], last_return: Size) -> Detour {
   proved require @fits(walk) and last_return <= @leaves_at
   claim result.fits(walk) and result.closed == @closed and result.way.is_on(@way.network)
   claim last_return <= result.leaves_at <= @leaves_at and result.returns_at() >= @returns_at()
+
+  // Each link that the walk loses is one that the way retraced.
+  claim (@leaves_at - result.leaves_at) + (result.returns_at() - @returns_at()) <= @way.links.size
+  claim every at in result.leaves_at..=@leaves_at { walk[at] == @way.junctions[@leaves_at - at] }
+  claim every at in @returns_at()..=result.returns_at() {
+    walk[at] == @way.junctions[@way.links.size - (at - @returns_at())]
+  }
 
   way = @way.junctions
   var first = 0, leaves_at = @leaves_at

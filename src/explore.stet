@@ -64,13 +64,17 @@ pub fn shortest_route(
   to: JunctionId,
 ) -> Route? {
   claim if result is some(route) {
-    route.is_on(network) and route.start() == from and route.finish() == to
+    route.is_on(network)
+      and route.start() == from
+      and route.finish() == to
+      and reports.allow(route.junctions)
   }
 
   var explorer = Explorer(network, [from], :open_paths(reports))
   while explorer.next() is some((id, _)) {
     if id == to {
-      return Route.along(network, explorer.way_to(id)) else panic("only open paths were explored")
+      return Route.avoiding(network, reports, explorer.way_to(id))
+        else panic("only open paths were explored")
     }
   }
 
