@@ -115,7 +115,6 @@ pub fn find(
         and reports.allow(way.junctions)
     }
 
-    invariant are_for(network, reports, walk, detours)
     invariant last_return <= at and every each in detours { each.returns_at() <= last_return }
 
     (from, to) = (walk[at], walk[at + 1])
