@@ -1,7 +1,7 @@
 # Notes
 
 ## Open questions
-None.
+- **Should `1 2 2` count the 2 once where two neighboring junctions both show 2?** The ticket on repeats doesn't mention such neighbors. Counting it once would change numbers that are right as typed, against rule 4, and end the ride a junction early. So there the second 2 is the second junction, `2 2` is a route, and `2 2 2` rides to the neighbor and back.
 
 ## Rules that must always hold
 1. I'm never sent between two junctions that no open path joins, on my route or on a way back to it.
@@ -18,9 +18,11 @@ None.
 12. Nothing that I report changes another rider's answers.
 
 ## Other rules
-- A string gets one repair for every three numbers, rounded down, or one more if all its repairs are skips.
-- The fewest repairs win, and then the fewest mistyped numbers. Any number may be a slip for any other, and none is ever dropped.
-- Fits are equally good if they have as many skipped numbers and as many mistyped ones. Length and closures never break a tie.
+- A string gets one repair for every three numbers, rounded down, or one more if all its repairs are skips. Copies of a number in a row count as one number here, and dropping a copy isn't one of those repairs.
+- The fewest repairs win, then the fewest mistyped numbers, and then the fewest dropped copies. Any number may be a slip for any other, and only a copy of the number just before it is ever dropped.
+- Such a copy is dropped unless the two stand for neighboring junctions that both show that number. Nothing is filled in between them. Of a longer run, it's the last copies that are dropped.
+- A string of one number, however often it's typed, gets `bad_count` unless it can start at such neighbors. That comes before `no_area`.
+- Fits are equally good if they have as many skipped numbers, as many mistyped ones and as many dropped copies. Length and closures never break a tie.
 - A repair may turn back the way that it came, since rides there and back do.
 - A string is fitted as if every path were open. Each one that the file or the rider's reports close then gets a detour, and if there's none, the route is refused and the closure named.
 - A detour starts as the shortest open way between the closed path's ends. While its first link retraces the link before it, both go, and then likewise its last link and the one after it. Detours are trimmed in riding order, and each keeps at least one link and takes none from another in the same reply.
