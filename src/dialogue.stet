@@ -224,6 +224,7 @@ pub fn Dialogue.respond(edit self, request: Request) -> Text {
 
   match request {
     :plan(scribble) => {
+      if scribble.is_one_junction(@network) { fail Refusal.bad_count }
       if scribble.area is not none
           and not @network.junctions.any(each => scribble.may_start_at(each)) {
         fail Refusal.no_area

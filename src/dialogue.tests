@@ -98,7 +98,7 @@ test "a string that fits two places can't be confirmed until one is picked" {
 
 test "a tie of three is asked about, and any of them can be picked" {
   var rider = after([])
-  expect rider.say("12 34 34 56 78") == """
+  expect rider.say("12 34 99 34 56 78") == """
     pick 1: 12 34 [12] 34 56 78, via 12 Utrecht (Kromme Rijn)
     pick 2: 12 34 [56] 34 56 78, via 56 Bunnik (Kromme Rijn)
     pick 3: 12 34 [55] 34 56 78, via 55 Fort Vechten (Kromme Rijn)
@@ -177,6 +177,157 @@ test "a route that was turned down can't be confirmed" {
   var rider = after(["12 34 56 78", "no"])
   expect rider.say(each("yes", "no", "pick 1")).starts_with("ERR not_asked ")
   expect rider.ride is none
+}
+
+// ## Repeated numbers
+
+test "a junction that's typed twice counts once" {
+  var rider = after([])
+  expect rider.say("12 34 34 56 78") == """
+    route 12 34 56 78
+    from 12 Utrecht (Kromme Rijn)
+    to 78 Odijk (Kromme Rijn)
+    repair you repeated 34
+    distance 8650 m = 2900 + 3150 + 2600
+    CONFIRM Ride this route? Type yes or no.
+    """
+
+  at_start = "at 12 Utrecht (Kromme Rijn)\nNEXT 34 56 78 (8650 m to the finish)"
+  expect rider.say("yes") == at_start
+  expect rider.say("34 34").starts_with("ERR bad_count ")
+  expect rider.say("next") == at_start
+}
+
+test "each extra copy has a line, however it's written" {
+  expect first_answer("12 12 012 34 56 78,78") == """
+    route 12 34 56 78
+    from 12 Utrecht (Kromme Rijn)
+    to 78 Odijk (Kromme Rijn)
+    repair you repeated 12
+    repair you repeated 12
+    repair you repeated 78
+    distance 8650 m = 2900 + 3150 + 2600
+    CONFIRM Ride this route? Type yes or no.
+    """
+}
+
+test "repeats stand among the other repairs in the order that they were typed" {
+  (line, repairs) = each(
+    (
+      "12 12 34 78 90 90",
+      "repair you repeated 12\nrepair you skipped 56 Bunnik (Kromme Rijn)\nrepair you repeated 90",
+    ),
+    (
+      "12 34 99 99 78 90",
+      "repair you typed 99 for 56 Bunnik (Kromme Rijn)\nrepair you repeated 99",
+    ),
+  )
+  expect first_answer(line) == """
+    route 12 34 56 78 90
+    from 12 Utrecht (Kromme Rijn)
+    to 90 Werkhoven (Kromme Rijn)
+    {repairs}
+    distance 11950 m = 2900 + 3150 + 2600 + 3300
+    CONFIRM Ride this route? Type yes or no.
+    """
+}
+
+test "options don't show a repeat, and the offer after a pick does" {
+  var rider = after([])
+  expect rider.say("12 34 34 56") == """
+    pick 1: 12 34 56, from 12 Utrecht (Kromme Rijn)
+    pick 2: 12 34 56, from 12 Doorn (Heuvelrug)
+    CHOOSE These fit equally well. Which do you mean?
+    """
+
+  offer = rider.say("pick 2")
+  expect offer == """
+    route 12 34 56
+    from 12 Doorn (Heuvelrug)
+    to 56 Amerongen (Heuvelrug)
+    repair you repeated 34
+    distance 9000 m = 6300 + 2700
+    CONFIRM Ride this route? Type yes or no.
+    """
+  expect first_answer("12 34 34 56 in Heuvelrug") == offer
+}
+
+test "the way out can be joined to the way home" {
+  (line, repairs) = each(("35 56 78 78 56 35", "repair you repeated 78\n"), ("35 56 78 56 35", ""))
+  expect first_answer(line) == """
+    route 35 56 78 56 35
+    from 35 De Uithof (Kromme Rijn)
+    to 35 De Uithof (Kromme Rijn)
+    {repairs}distance 11300 m = 3050 + 2600 + 2600 + 3050
+    CONFIRM Ride this route? Type yes or no.
+    """
+}
+
+test "a repeat is listed even if a detour bypasses its junction" {
+  expect first_answer("64 90 90 21") == """
+    route 64 21
+    from 64 't Goy (Kromme Rijn)
+    to 21 Cothen (Kromme Rijn)
+    repair you repeated 90
+    closed 90 Werkhoven (Kromme Rijn) to 21 Cothen (Kromme Rijn)
+    detour 64 21
+    bypass 90 Werkhoven (Kromme Rijn)
+    distance 6100 m = 6100
+    CONFIRM Ride this route? Type yes or no.
+    """
+}
+
+test "a repeat neither earns a repair nor uses one up" {
+  expect first_answer(each("12 12 12 99 99 99", "12 99")).starts_with("ERR no_fit ")
+  expect first_answer("56 56 56 90 90 90").starts_with("route 56 78 90\n")
+}
+
+test "the limit of 200 numbers counts every copy" {
+  repairs = "repair you repeated 78\n".repeat(198)
+  expect first_answer("56" + " 78".repeat(199)) == """
+    route 56 78
+    from 56 Bunnik (Kromme Rijn)
+    to 78 Odijk (Kromme Rijn)
+    {repairs}distance 2600 m = 2600
+    CONFIRM Ride this route? Type yes or no.
+    """
+  expect first_answer("56" + " 78".repeat(200)).starts_with("ERR bad_count ")
+}
+
+test "one number is too few, however often it's typed" {
+  line = each("34 34", "99 99 99", "8-08", "34 34 in Heuvelrug", "34 34 in Texel")
+  expect first_answer(line).starts_with("ERR bad_count ")
+}
+
+// A rider on the row 1 2 2 3 4, where two areas meet between the 2s.
+fn among_twins() -> Dialogue {
+  west = "area West\njunction a 1 A\njunction b 2 B\npath a b 10\n"
+  east = "area East\njunction c 2 C\njunction d 3 D\njunction e 4 E\npath c d 30\npath d e 40\n"
+  Dialogue(sample.parse("{west}{east}path b c 20\narea North\njunction f 2 F"))
+}
+
+test "neighbors that share a number aren't taken for a repeat" {
+  (line, route, repairs) = each(
+    ("1 2 2", "1 2 2", ""),
+    ("1 2 2 3", "1 2 2 3", ""),
+    ("2 2 in East", "2 2", ""),
+    ("1 2 2 2 1", "1 2 2 2 1", ""),
+    ("1 2 2 4", "1 2 2 3 4", "repair you skipped 3 D (East)"),
+    ("1 1 2 2", "1 2 2", "repair you repeated 1"),
+    ("1 2 2 2 3", "1 2 2 3", "repair you repeated 2"),
+    ("1 2 2 1", "1 2 1", "repair you repeated 2"),
+  )
+  var rider = among_twins()
+  said = rider.say(line)
+  expect said.starts_with("route {route}\n")
+  expect said.lines().filter(each => each.starts_with("repair ")).join("\n") == repairs
+}
+
+test "a number twice is only a route if it can start at such neighbors" {
+  var rider = among_twins()
+  expect rider.say("2 2")
+    .starts_with("pick 1: 2 2, from 2 B (West)\npick 2: 2 2, from 2 C (East)\nC")
+  expect rider.say(each("2 2 in North", "3 3")).starts_with("ERR bad_count ")
 }
 
 // ## Riding

@@ -32,6 +32,7 @@ pub fn Model.new(world: Frozen<Network>) -> Model { Model { world } }
 // No rule says in what order positions are listed, so they're put in the order of `listed`.
 pub fn Model.respond(edit self, request: Request, listed: [Position]) -> Text {
   match (request, copy @asked) {
+    (:plan(scribble), _) if @has_one_left(scribble) => fail Refusal.bad_count
     (:plan(scribble), _) => @search(scribble, [])
     (:pick(n), :fits(scribble, options)) => {
       picked = options.get(n - 1) else fail Refusal.no_such_option
@@ -64,6 +65,11 @@ pub fn Model.respond(edit self, request: Request, listed: [Position]) -> Text {
 
 // ## Planning
 
+fn Model.has_one_left(self, scribble: Scribble) -> Bool {
+  [only] = Set.of(scribble.numbers).keys() else return false
+  not @world.paths.any(path => @signs([path.a, path.b]) == "{only} {only}")
+}
+
 fn Model.search(edit self, scribble: Scribble, begun: [JunctionId]) -> Text {
   options = fit.find(@world, scribble, begun)
   if options.size < 2 { return @offer(options.first() else fail Refusal.no_fit) }
@@ -92,10 +98,14 @@ fn Model.offer(edit self, whole: Fit) -> Text {
   var repairs = ""
   for visit in whole.visits {
     to = visit.junction
+    var number = @world.junctions[to].number
     if visit.origin is :skipped { repairs.add("repair you skipped {@name(to)}\n") }
     if visit.origin is :mistyped_as(typed) {
       repairs.add("repair you typed {typed} for {@name(to)}\n")
+      number = typed
     }
+
+    for _ in 0..visit.repeats { repairs.add("repair you repeated {number}\n") }
   }
 
   fitted = whole.junctions()

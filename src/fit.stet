@@ -23,10 +23,33 @@ pub fn Scribble.may_start_at(self, junction: Junction) -> Bool {
   unicode.name_key(junction.area) == area.key
 }
 
+// Whether the number at this index is a copy of the one before it.
+fn Scribble.is_copy(self, index: Int) -> Bool {
+  0 < index < @numbers.size and @numbers[index] == @numbers[index - 1]
+}
+
+fn Scribble.copies_after(self, index: Size) -> Size {
+  var count: Size = 0
+  while @is_copy(index + count + 1) { count += 1 }
+
+  count
+}
+
+// Whether it's all copies of one number, which no neighbors share. That's too little for a route.
+pub fn Scribble.is_one_junction(self, network: Network) -> Bool {
+  @numbers.all(number => number == @numbers[0]) and not network.numbered(@numbers[0]).any(id => {
+    not network.twins(id).is_empty() and @may_start_at(network.junctions[id])
+  })
+}
+
 // How a junction relates to the typed numbers.
 pub type Origin = typed | skipped | mistyped_as(Number)
 
-pub data Visit { junction: JunctionId, origin: Origin }
+pub data Visit {
+  junction: JunctionId,
+  origin: Origin,
+  repeats: Size = 0,  // extra copies of its typed number, which were dropped
+}
 
 // A walk that fits the numbers. If it isn't whole, it stops where equally good walks part.
 pub data Fit { visits: List<Visit>, is_whole: Bool }
@@ -39,8 +62,8 @@ pub spec fn typed_for(network: Network, visits: [Visit]) -> [Number] {
   earlier = typed_for(network, visits[..visits.size - 1])
   match last.origin {
     :typed if network.junctions.get(Int(last.junction)) is some(junction) =>
-      earlier + [junction.number]
-    :mistyped_as(typed) => earlier + [typed]
+      earlier + List.filled(1 + last.repeats, junction.number)
+    :mistyped_as(typed) => earlier + List.filled(1 + last.repeats, typed)
     :typed | :skipped => earlier
   }
 }
@@ -68,14 +91,19 @@ pub fn find(network: Network, scribble: Scribble, begun: [JunctionId]) -> List<F
 // ## Costs
 
 // The fewest repairs win, and among those the fewest mistyped numbers, since a skipped junction
-// leaves all that the rider typed standing. The extra 1 never adds up to another repair.
-const skip_cost = max_numbers
-const mistype_cost = skip_cost + 1
-const over_budget = u16.max_value()
+// leaves all that the rider typed standing. Repeats only break a tie, so that neighbors that share
+// a number aren't taken for one junction. Neither tiebreak ever adds up to the one above it.
+const repeat_cost = 1
+const skip_cost = max_numbers * max_numbers
+const mistype_cost = skip_cost + max_numbers
+const over_budget = u32.max_value()
 
 // One repair for every three numbers, or one more than that if they're all skips. Given more,
-// almost any string would fit somewhere.
-fn budget_for(numbers: Numbers) -> Int { (numbers.size / 3 + 1) * skip_cost }
+// almost any string would fit somewhere. A copy neither earns a repair nor uses one up.
+fn budget_for(scribble: Scribble) -> Int {
+  count = scribble.numbers.chunks_by(number => number).size
+  (count / 3 + 1) * skip_cost + (scribble.numbers.size - count) * repeat_cost
+}
 
 fn origin_of(junction: Junction, typed: Number) -> Origin {
   if junction.number == typed { :typed } else { :mistyped_as(typed) }
@@ -91,11 +119,17 @@ fn Origin.cost(self) -> Int {
 
 // Row i gives, for each junction, the least cost of finishing from there once the numbers up to and
 // including number i are accounted for. It's filled from the last row back.
-fn costs_to_finish(network: Network, numbers: Numbers) -> List<List<u16>> {
-  budget = budget_for(numbers)
-  var rows: List<List<u16>> = [List.filled(network.junctions.size, u16(0))]
-  for number in reverse numbers[1..] {
-    row = earlier_row(network, rows[rows.size - 1], number, budget)
+fn costs_to_finish(network: Network, scribble: Scribble) -> List<List<u32>> {
+  budget = budget_for(scribble)
+  var rows: List<List<u32>> = [List.filled(network.junctions.size, u32(0))]
+  for index in reverse 1..scribble.numbers.size {
+    later = rows[rows.size - 1]
+    row = if scribble.is_copy(index) {
+      row_before_copy(network, later, scribble.numbers[index], budget)
+    } else {
+      earlier_row(network, later, scribble.numbers[index], budget)
+    }
+
     rows.push(row)
   }
 
@@ -103,7 +137,7 @@ fn costs_to_finish(network: Network, numbers: Numbers) -> List<List<u16>> {
   rows
 }
 
-fn earlier_row(network: Network, later: [u16], next_number: Number, budget: Int) -> List<u16> {
+fn earlier_row(network: Network, later: [u32], next_number: Number, budget: Int) -> List<u32> {
   // Each of these is a junction, and the cost of stepping onto it and finishing from there.
   var arrivals = Deque<(JunctionId, Int)>()
   for id: JunctionId, junction in network.junctions {
@@ -116,9 +150,19 @@ fn earlier_row(network: Network, later: [u16], next_number: Number, budget: Int)
     for path in network.paths_at(id) {
       from = path.other_end(id)
       if cost >= row[Int(from)] { continue }
-      row[Int(from)] = u16(cost)
+      row[Int(from)] = u32(cost)
       if cost + skip_cost <= budget { arrivals.push_back((from, cost + skip_cost)) }
     }
+  }
+
+  row
+}
+
+// A copy is either dropped, or is a step between neighbors that both show its number.
+fn row_before_copy(network: Network, later: [u32], number: Number, budget: Int) -> List<u32> {
+  var row = later.map(cost => if cost < budget { cost + repeat_cost } else { over_budget })
+  for id in network.numbered(number) {
+    for twin in network.twins(id) { row[Int(id)] = min(row[Int(id)], later[Int(twin)]) }
   }
 
   row
@@ -136,15 +180,15 @@ data Walk { end: JunctionId? = none, readings: List<Reading> = [Reading {}] }
 type Search {
   network: read Network,
   scribble: read Scribble,
-  to_finish: List<List<u16>>,
+  to_finish: List<List<u32>>,
   best_cost: Int,
 }
 
 fn Search.new(network: Network, scribble: Scribble) -> Search {
-  to_finish = costs_to_finish(network, scribble.numbers)
+  to_finish = costs_to_finish(network, scribble)
 
   // If nothing fits, this stays at the budget, and no walk can begin.
-  var best_cost = budget_for(scribble.numbers)
+  var best_cost = budget_for(scribble)
   for index, junction in network.junctions {
     cost = origin_of(junction, scribble.numbers[0]).cost() + to_finish[0][index]
     if cost < best_cost and scribble.may_start_at(junction) { best_cost = cost }
@@ -168,11 +212,19 @@ fn Search.extend(self, walk: Walk, id: JunctionId) -> Walk? {
   var readings = List<Reading>()
   for reading in walk.readings {
     as_next_number = origin_of(@network.junctions[id], @scribble.numbers[reading.used])
-    for (origin, used) in [(as_next_number, reading.used + 1), (Origin.skipped, reading.used)] {
-      cost = reading.cost + origin.cost()
+    copies = @scribble.copies_after(reading.used)
+
+    // Leaving the copies for a twin may lead nowhere, so that mustn't become the first reading
+    // where dropping them is as good.
+    for (origin, repeats) in [(as_next_number, copies), (as_next_number, 0), (Origin.skipped, 0)] {
+      used = if origin is :skipped { reading.used } else { reading.used + 1 + repeats }
+      splits_copies = @scribble.is_copy(reading.used) or @scribble.is_copy(used)
+      if splits_copies and origin is not :typed { continue }
+
+      cost = reading.cost + origin.cost() + repeats * repeat_cost
       is_best = used > 0 and cost + @to_finish[used - 1][Int(id)] == @best_cost
       if is_best and readings.all(other => other.used != used) {
-        visits = reading.visits + [Visit { junction: id, origin }]
+        visits = reading.visits + [Visit { junction: id, origin, repeats }]
         readings.push(Reading { visits, used, cost })
       }
     }
@@ -209,7 +261,7 @@ fn Search.follow_until_fork(self, take walk: Walk) -> Walk {
   walk
 }
 
-// Fits that cost the same have as many skips, so all of a walk's readings end together.
+// Fits that cost the same have as many skips and repeats, so all of a walk's readings end together.
 fn Search.is_whole(self, walk: Walk) -> Bool { walk.readings[0].used == @scribble.numbers.size }
 
 fn Search.fit_of(self, walk: Walk) -> Fit {

@@ -115,10 +115,12 @@ test "however many there are, fewer repairs win, and then fewer mistyped numbers
 
 // ## A slow model, which tries every walk and every way to read it
 
-data Candidate { walk: List<JunctionId>, skips: Int, mistypes: Int }
+data Candidate { walk: List<JunctionId>, skips: Int, mistypes: Int, repeats: Int }
 
+// `previous` is the number that was typed just before `rest`.
 fn list_candidates(
   network: Network,
+  previous: Number?,
   rest: [Number],
   allowance: Int,
   so_far: Candidate,
@@ -129,17 +131,28 @@ fn list_candidates(
   }
 
   if rest.is_empty() { return found.push(so_far) }
+  is_copy = previous == rest[0]
+  if is_copy {
+    dropping = Candidate { ..so_far, repeats: so_far.repeats + 1 }
+    list_candidates(network, previous, rest[1..], allowance, dropping, edit found)
+  }
+
   for id: JunctionId, junction in network.junctions {
     walk = so_far.walk + [id]
     if so_far.walk.last() is some(end) {
       if not network.paths.any(p => (p.a, p.b) == (end, id) or (p.b, p.a) == (end, id)) { continue }
-      skipping = Candidate { ..so_far, walk, skips: so_far.skips + 1 }
-      list_candidates(network, rest, allowance, skipping, edit found)
+      if is_copy {
+        if network.junctions[end].number != rest[0] or junction.number != rest[0] { continue }
+      } else {
+        skipping = Candidate { ..so_far, walk, skips: so_far.skips + 1 }
+        list_candidates(network, previous, rest, allowance, skipping, edit found)
+      }
     }
 
     mistypes = so_far.mistypes + (if junction.number == rest[0] { 0 } else { 1 })
     list_candidates(
       network,
+      rest[0],
       rest[1..],
       allowance,
       Candidate { ..so_far, walk, mistypes },
@@ -149,15 +162,16 @@ fn list_candidates(
 }
 
 fn best_by_model(network: Network, scribble: Scribble) -> Set<Candidate> {
-  var found = List<Candidate>()
-  nothing_yet = Candidate { walk: [], skips: 0, mistypes: 0 }
-  list_candidates(network, scribble.numbers, scribble.numbers.size / 3, nothing_yet, edit found)
+  var found = List<Candidate>(), shorter: List<Number> = copy scribble.numbers
+  shorter.dedup()
+  nothing_yet = Candidate { walk: [], skips: 0, mistypes: 0, repeats: 0 }
+  list_candidates(network, none, scribble.numbers, shorter.size / 3, nothing_yet, edit found)
   if scribble.area is some(area) {
     found.retain(c => network.junctions[c.walk[0]].area == area.key)
   }
 
-  least = found.map(c => (c.skips + c.mistypes, c.mistypes)).min()
-  Set.of(found.filter(c => (c.skips + c.mistypes, c.mistypes) == least))
+  least = found.map(c => (c.skips + c.mistypes, c.mistypes, c.repeats)).min()
+  Set.of(found.filter(c => (c.skips + c.mistypes, c.mistypes, c.repeats) == least))
 }
 
 // Every whole fit that a rider can reach by picking.
@@ -173,10 +187,10 @@ fn reachable(network: Network, scribble: Scribble, begun: [JunctionId]) -> List<
 
 // What the rider must have typed, going by the repairs that a fit owns up to.
 fn as_typed(network: Network, fit: Fit) -> List<Number> {
-  fit.visits.filter_map(visit => match visit.origin {
-    :typed => some(network.junctions[visit.junction].number)
-    :skipped => none
-    :mistyped_as(typed) => some(typed)
+  fit.visits.flat_map(visit => match visit.origin {
+    :typed => List.filled(1 + visit.repeats, network.junctions[visit.junction].number)
+    :skipped => List<Number>()
+    :mistyped_as(typed) => List.filled(1 + visit.repeats, typed)
   })
 }
 
@@ -196,6 +210,7 @@ test "the rider can reach exactly the best fits, each once, and every repair is 
       walk: fit.junctions(),
       skips: fit.visits.count(visit => visit.origin is :skipped),
       mistypes: fit.visits.count(visit => visit.origin is :mistyped_as(_)),
+      repeats: fit.visits.sum(visit => visit.repeats),
     })
 
     expected = best_by_model(world, scribble)

@@ -83,6 +83,11 @@ pub fn Network.neighbors(self, id: JunctionId) -> List<JunctionId> {
   ends
 }
 
+// The neighbors that show the same number as this junction, as they may where two areas meet.
+pub fn Network.twins(self, id: JunctionId) -> List<JunctionId> {
+  @neighbors(id).filter(other => @number_of(other) == @number_of(id))
+}
+
 // Whether one of the supplied paths is open, joins these junctions and has this length.
 pub spec fn Network.has_open_path(self, from: JunctionId, to: JunctionId, metres: Int) -> Bool {
   any path in @paths {

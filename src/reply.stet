@@ -1,7 +1,7 @@
 // The words of each reply. Its last line begins with a word in capitals, and no other line does.
 import ./detour { Blocked, Detour }
 import ./fit { Fit, Visit }
-import ./network { Crossing, JunctionId, Network }
+import ./network { Crossing, JunctionId, Network, Number }
 import ./proposal { Proposal }
 import ./refusal { Refusal }
 import ./ride { Position, Ride }
@@ -77,7 +77,7 @@ fn outline(network: Network, option: Fit) -> Text {
 pub fn confirm(proposed: Proposal) -> Text {
   // Every repair, closure and detour is listed.
   claim every visit in proposed.visits {
-    result.contains(repair_line(proposed.route.network, visit))
+    result.contains(repair_lines(proposed.route.network, visit))
   }
 
   claim every detour in proposed.detours { result.contains(detour_lines(detour)) }
@@ -87,17 +87,22 @@ pub fn confirm(proposed: Proposal) -> Text {
   var text = "route {numbers(route.network, route.junctions)}\n"
   text.add("from {place(route.network, route.start())}\n")
   text.add("to {place(route.network, route.finish())}\n")
-  for visit in visits { text.add(repair_line(route.network, visit)) }
+  for visit in visits { text.add(repair_lines(route.network, visit)) }
   text.add(detour_list(detours))
   text + distance_line(route) + "CONFIRM Ride this route? Type yes or no.\n"
 }
 
-fn repair_line(network: Network, visit: Visit) -> Text {
+fn repair_lines(network: Network, visit: Visit) -> Text {
   match visit.origin {
-    :typed => ""
+    :typed => repeat_lines(network.number_of(visit.junction), visit.repeats)
     :skipped => "repair you skipped {place(network, visit.junction)}\n"
     :mistyped_as(typed) => "repair you typed {typed} for {place(network, visit.junction)}\n"
+      + repeat_lines(typed, visit.repeats)
   }
+}
+
+fn repeat_lines(typed: Number, count: Size) -> Text {
+  "repair you repeated {typed}\n".repeat(count)
 }
 
 pub fn detour_list(detours: [Detour]) -> Text {
