@@ -891,6 +891,51 @@ test "however long a ride has been, undo goes back through it as the model does"
   expect depths == Set.of(List.filled_by(11, depth => depth))
 }
 
+// ## Repeats in generated networks
+
+test "a string with repeats is answered as the shorter one is, but for their lines" {
+  var rng = random.new(13), heard = Set<Text>()
+  for _ in 0..3000 {
+    world = if rng.below(2) == 0 {
+      small_world.draw(edit rng)
+    } else {
+      small_world.draw_grid(edit rng)
+    }
+
+    var shorter = List.filled_by(2 + rng.below(7), _ => small_world.draw_number(edit rng))
+    shorter.dedup()
+    if shorter.size == 1 { continue }
+
+    // A number that neighbors share may be meant twice. The model in fit.tests covers those.
+    var line = "", shorter_line = "", repeats = List<Text>()
+    for number in shorter {
+      is_shared = world.paths.any(path => signs_on(world, [path.a, path.b]) == "{number} {number}")
+      copies = if is_shared { 0 } else { rng.below(3) }
+      line.add("{number} ".repeat(1 + copies))
+      shorter_line.add("{number} ")
+      repeats.grow_by(copies, "repair you repeated {number}")
+    }
+
+    var rider = Dialogue(world), careful = Dialogue(world)
+    loop {
+      said = rider.say(line)
+      heard.extend(said.words().map(word => "{word}"))
+      told = said.lines().filter(each => each.contains(" repeated ")).join("\n")
+      rest = said.lines().filter(each => not each.contains(" repeated ")).join("\n")
+      expect rest == careful.say(shorter_line)
+      expect if said.contains("CONFIRM") { told == repeats.join("\n") } else { told.is_empty() }
+
+      if not said.contains("CHOOSE") { break }
+      line = "pick {1 + rng.below(said.count("pick "))}"
+      shorter_line = copy line
+    }
+  }
+
+  for word in ["repeated", "skipped", "typed", "...,", "bypass", "blocked", "no_fit"] {
+    expect heard.has(word)
+  }
+}
+
 // ## Reports in generated networks
 
 // Mostly a line that keeps a rider on the move among barriers, and sometimes any line at all.

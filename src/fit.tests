@@ -113,6 +113,13 @@ test "however many there are, fewer repairs win, and then fewer mistyped numbers
   expect areas_that_fit(200, mistyped + row("Other", signs_for(200, skips, mistypes))) == [winner]
 }
 
+test "however many repeats there are, they never outweigh a mistyped number" {
+  twins = List.filled(197, 5)
+  world = sample.parse(row("Twins", twins + [1, 2, 9]) + row("Plain", [5, 1, 2, 9, 3]))
+  scribble = Scribble { numbers: (twins + [1, 2, 3]).map(number => Number(number)) }
+  expect shown(world, find(world, scribble, [])) == ["J0: 5 1 2 +9 3"]
+}
+
 // ## A slow model, which tries every walk and every way to read it
 
 data Candidate { walk: List<JunctionId>, skips: Int, mistypes: Int, repeats: Int }
