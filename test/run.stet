@@ -144,6 +144,14 @@ fn check_many_crossings(rider: net.Conn, route: [Int]) {
   expect_reply(rider, "({(198 + 2 * 190) * link_metres} m ")
 }
 
+// Fills the longest string with copies: of every number, and then of just one.
+fn check_repeats(rider: net.Conn, route: [Int]) {
+  send(rider, spaced(List.filled_by(200, i => route[i / 20])))
+  expect_reply(rider, "route {spaced(route[..10])}\n")
+  send(rider, spaced(route[..4] + List.filled(196, route[3])))
+  expect_reply(rider, "(Grid)\n" + "repair you repeated {route[3]}\n".repeat(196) + "distance ")
+}
+
 fn main() {
   var rng = random.new(1)
   numbers = List.filled_by(side * side, _ => 1 + rng.below(99))
@@ -204,6 +212,7 @@ fn main() {
   check_round_trip(riders[0], route[..side - 1] + route[side + 1..] + route[..1])
   check_reports(riders[0], route)
   check_many_crossings(riders[0], route)
+  check_repeats(riders[1], route)
 
   // On Windows, :term is a kill.
   stopped = exec.stop(server, :term, 10s)
