@@ -107,6 +107,9 @@ pub fn Dialogue.respond(edit self, request: Request) -> Text {
     }
   }
 
+  // However few numbers are left of a string, it's never taken for a sign.
+  claim if request is :plan(_) { identical(@ride, old @ride) }
+
   // A fit is only proposed if the rider picked it, or the search found no other.
   claim before propose(_, _, visits) {
     picked_fit(request, old @question)?.visits == visits

@@ -29,6 +29,8 @@ fn Scribble.is_copy(self, index: Int) -> Bool {
 }
 
 fn Scribble.copies_after(self, index: Size) -> Size {
+  claim every later in index + 1..=index + result { @numbers.get(later) == @numbers.get(index) }
+
   var count: Size = 0
   while @is_copy(index + count + 1) { count += 1 }
 
@@ -45,11 +47,10 @@ pub fn Scribble.is_one_junction(self, network: Network) -> Bool {
 // How a junction relates to the typed numbers.
 pub type Origin = typed | skipped | mistyped_as(Number)
 
-pub data Visit {
-  junction: JunctionId,
-  origin: Origin,
-  repeats: Size = 0,  // extra copies of its typed number, which were dropped
-}
+// How many extra copies of a typed number were dropped.
+pub type Repeats = Int where 0 <= it < max_numbers
+
+pub data Visit { junction: JunctionId, origin: Origin, repeats: Repeats = 0 }
 
 // A walk that fits the numbers. If it isn't whole, it stops where equally good walks part.
 pub data Fit { visits: List<Visit>, is_whole: Bool }
@@ -68,6 +69,18 @@ pub spec fn typed_for(network: Network, visits: [Visit]) -> [Number] {
   }
 }
 
+// Whether the walk never moves on between two copies of a number, except from one junction that
+// shows it straight to another.
+spec fn fills_in_no_repeat(network: Network, numbers: [Number], visits: [Visit]) -> Bool {
+  if visits.size < 2 { return true }
+  earlier = visits[..visits.size - 1]
+  used = typed_for(network, earlier).size
+  fills_in_no_repeat(network, numbers, earlier)
+    and if 0 < used < numbers.size and numbers[used - 1] == numbers[used] {
+      visits[visits.size - 2].origin is :typed and visits[visits.size - 1].origin is :typed
+    }
+}
+
 // Returns the best fits that begin with `begun`, which is empty or comes from an earlier call.
 // That's nothing, one whole fit, or a fit for each branch at the first point where they differ.
 // There can be exponentially many best fits, and this way each can be reached without listing all.
@@ -76,6 +89,9 @@ pub fn find(network: Network, scribble: Scribble, begun: [JunctionId]) -> List<F
   claim every fit in result {
     if fit.is_whole { typed_for(network, fit.visits) == scribble.numbers }
   }
+
+  // A repeat is never filled in, with a ride out and back or with anything else.
+  claim every fit in result { fills_in_no_repeat(network, scribble.numbers, fit.visits) }
 
   search = Search(network, scribble)
   var walk = Walk {}
@@ -201,6 +217,8 @@ spec fn Search.accounts_for(self, walk: Walk) -> Bool {
   every reading in walk.readings {
     reading.used <= @scribble.numbers.size
       and typed_for(@network, reading.visits) == @scribble.numbers[..reading.used]
+      and fills_in_no_repeat(@network, @scribble.numbers, reading.visits)
+      and if @scribble.is_copy(reading.used) { reading.visits.last()?.origin == :typed }
   }
 }
 
