@@ -1,5 +1,5 @@
 # Cycle Junction Number Guide
-A TCP server that turns a cyclist's scribbled junction numbers into a real route. It repairs skipped and mistyped numbers, asks when they fit several places, goes round paths that are closed or reported so, and leads a lost rider back.
+A TCP server that turns a cyclist's scribbled junction numbers into a real route. It repairs skipped, mistyped and repeated numbers, asks when they fit several places, goes round paths that are closed or reported so, and leads a lost rider back.
 
     stet build
     tmp/main --listen 127.0.0.1:7000 --network sample-network.txt
@@ -50,6 +50,11 @@ Connect with any line client, such as `nc 127.0.0.1 7000`. Here `>` marks what t
 
 A request is one line of UTF-8, of up to 2,048 bytes. A reply ends with the one line that begins in capitals: `HELLO`, `CHOOSE`, `CONFIRM`, `NEXT`, `ARRIVED`, `OK`, `BYE`, or `ERR` with a code and a sentence. There's no sign-in, and a ride lasts as long as its connection. NOTES.md has the finer rules.
 
+## Repeated numbers
+A junction that you type twice or more in a row counts once, and so does a mistyped number. So `12 34 34 56 78` is fitted as `12 34 56 78`, and the offer has the line `repair you repeated 34` for each extra copy. Every copy counts toward the limit of 200, and two numbers have to be left. To ride out and back, type the junction where you turn, as in `56 78 56`.
+
+**Two neighboring junctions that share a number aren't a repeat.** If your string fits at least as well by riding from one to the other, both copies are kept. The sample has no such neighbors.
+
 ## Closed paths
 A report needs no `yes`, and doesn't move you. Here the rider has just confirmed `12 34 56 78 90`.
 
@@ -95,7 +100,8 @@ The proofs cover each request that gets an answer. They don't rule out a panic, 
 - **Distance.** The total that's printed for an offer, or for a ride in `NEXT`, is exactly the sum of that route's links. That `NEXT` is about the rider's current ride is only tested.
 - **Ties.** When the search finds several fits, the rider is asked, and each is listed. A fit is offered only if the rider picked it or the search found no other, and picking a whole fit offers it unless it's found to be blocked. That the search finds every tie, and where an option with `...` leads, are only tested.
 - **Names.** No two junctions of the loaded network have a number, name and area that print alike. That each option shows those, that a good file is accepted, and which lines a refusal names, are only tested.
-- **Changes.** Undoing a whole fit's repairs gives back the numbers that were searched for. The route on offer is that fit, apart from its detours. The offer lists every repair, detour and bypassed junction, in words that are only tested.
+- **Changes.** Undoing a whole fit's repairs gives back the numbers that were searched for, with every copy. The route on offer is that fit, apart from its detours. The offer lists every repair, detour and bypassed junction, in words that are only tested.
+- **Repeats.** A fit has nothing filled in between two copies of a number, and only takes them for two junctions if both show it. No string is taken for a sign. That a string with repeats gets the shorter one's answer, with a line for each extra copy, and `bad_count` when one number is left, are only tested.
 - **Detours.** In an offer or after a report, each crossing of a closed path gets a detour of its own, which names that path, and nothing outside the detours changes. The route starts and ends where it did. Every junction that it loses is listed as bypassed, and a round trip loses none. That a detour starts as the shortest way, how far it's trimmed, that one is found whenever there is one, and where a way back then rejoins, are only tested.
 - **Reports.** No offer or ride, detours and ways back included, takes a path while the rider's report of it stands. This rests on a check at run time too. A report closes only a path ahead that the rider picked, or the only one that their words fit. Only `undo` takes one away, and at most ten stand. `answer_first`, `not_riding`, `not_ahead` and `too_many_closures` are given in that order, exactly when they apply, and a refused or blocked report changes nothing. The order of the paths to pick from, and that reports never affect another rider, are only tested.
 - **Confirming.** Only `yes` starts a ride, or changes its confirmed route or where it ends. It's accepted exactly when a route is on offer, and the ride is then that route. Signs, reports and `undo` are refused while a question is open.
@@ -112,4 +118,4 @@ Three slow models are compared with the code, in small generated networks:
 - One tries every way, to check where a sign places a rider, and which way back they get, on round trips too. No two ways in its networks are equally long, since no rule chooses between those.
 - One holds whole conversations, to check the replies word for word, that a detour starts as the shortest and how it's trimmed, when a route is blocked, and what `closed`, `no` and `undo` do.
 
-Generated files test which repeated paths and junctions are refused. Examples test the rest of reading the file, the commands, the line limit and each timeout, shutdown, and many riders at once, some of them reporting closures. On 10,000 junctions, a script checks that an oddly filled line costs no more than twice the longest string, and that riding doesn't wait for other people's fits.
+Generated strings with repeats are compared with the shorter ones. Generated files test which repeated paths and junctions are refused. Examples test the rest of reading the file, the commands, the line limit and each timeout, shutdown, and many riders at once, some of them reporting closures. On 10,000 junctions, a script checks that an oddly filled line costs no more than twice the longest string, and that riding doesn't wait for other people's fits.
