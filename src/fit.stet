@@ -232,8 +232,8 @@ fn Search.extend(self, walk: Walk, id: JunctionId) -> Walk? {
     as_next_number = origin_of(@network.junctions[id], @scribble.numbers[reading.used])
     copies = @scribble.copies_after(reading.used)
 
-    // Leaving the copies for a twin may lead nowhere, so that mustn't become the first reading
-    // where dropping them is as good.
+    // The number's copies are either all dropped here, or left for a twin. Dropping them has to
+    // come first, since a walk is judged by its first reading, and there may be no twin to go to.
     for (origin, repeats) in [(as_next_number, copies), (as_next_number, 0), (Origin.skipped, 0)] {
       used = if origin is :skipped { reading.used } else { reading.used + 1 + repeats }
       splits_copies = @scribble.is_copy(reading.used) or @scribble.is_copy(used)
