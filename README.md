@@ -94,23 +94,27 @@ With 10,000 junctions, a usual string takes a millisecond or two to fit, and the
 If you're misplaced, the `at` line names a junction that you aren't at. Type `undo` if that sign moved you, or `no` if you're asked and no option is right. Then report the next sign that you come to. Or start afresh from where you are: type the numbers from there on, with `in` and the area if need be, and then `yes`.
 
 ## What's proved
-The proofs cover each request that gets an answer. They don't rule out a panic, which ends that rider's connection.
+The proofs begin once the network file and a rider's line have been read. Two gaps apply to every rule below:
+- **Reading and printing are only tested.** That covers what the file and each line are taken to mean, keeping a rider's conversation from one line to the next, and what a reply's lines say, apart from its total distance.
+- **An answer isn't guaranteed.** A panic, or a request that takes too long, ends that rider's connection and ride.
 
-- **Open paths.** In every route that's offered or ridden, detours and ways back included, each junction is joined to the next by an open path of the loaded network, and that link has that path's length. This rests on a check at run time. No closed path of that network has those ends and that length. Reading the file into that network, and printing a route's numbers, are only tested.
-- **Distance.** The total that's printed for an offer, or for a ride in `NEXT`, is exactly the sum of that route's links. That `NEXT` is about the rider's current ride is only tested.
-- **Ties.** When the search finds several fits, the rider is asked, and each is listed. A fit is offered only if the rider picked it or the search found no other, and picking a whole fit offers it unless it's found to be blocked. That the search finds every tie, and where an option with `...` leads, are only tested.
-- **Names.** No two junctions of the loaded network have a number, name and area that print alike. That each option shows those, that a good file is accepted, and which lines a refusal names, are only tested.
-- **Changes.** Undoing a whole fit's repairs gives back the numbers that were searched for, with every copy. The route on offer is that fit, apart from its detours. The offer lists every repair, detour and bypassed junction, in words that are only tested.
-- **Repeats.** A fit has nothing filled in between two copies of a number, and only takes them for two junctions if both show it. No string is taken for a sign. That a string with repeats gets the shorter one's answer, with a line for each extra copy, and `bad_count` when one number is left, are only tested.
-- **Detours.** In an offer or after a report, each crossing of a closed path gets a detour of its own, which names that path, and nothing outside the detours changes. The route starts and ends where it did. Every junction that it loses is listed as bypassed, and a round trip loses none. That a detour starts as the shortest way, how far it's trimmed, that one is found whenever there is one, and where a way back then rejoins, are only tested.
-- **Reports.** No offer or ride, detours and ways back included, takes a path while the rider's report of it stands. This rests on a check at run time too. A report closes only a path ahead that the rider picked, or the only one that their words fit. Only `undo` takes one away, and at most ten stand. `answer_first`, `not_riding`, `not_ahead` and `too_many_closures` are given in that order, exactly when they apply, and a refused or blocked report changes nothing. The order of the paths to pick from, and that reports never affect another rider, are only tested.
-- **Confirming.** Only `yes` starts a ride, or changes its confirmed route or where it ends. It's accepted exactly when a route is on offer, and the ride is then that route. Signs, reports and `undo` are refused while a question is open.
-- **Signs.** After a sign, the ride goes on from a junction that shows that number, and from the one that the rider picked if they were asked. A rider who kept to the route is put where they are, or can pick that, unless the sign has the number last reported or one of the next three. Which junction such a sign means, and where a rider who strayed is and left the route, are only tested.
-- **Ways back.** A way back rejoins the confirmed route, as any reports have diverted it, where the rider is taken to have left, or up to three junctions past where they'd have been, and the ride then follows that route to the end. It never rejoins past a point where the route ahead revisits a junction. On a round trip, the stretch of the ride that it leaves out is at most half of the confirmed distance. This rests on a check at run time too. Finding a way back whenever there is one, and asking before an unexpected sign skips more than that half, are only tested.
-- **Undo.** The ride, with its reports, is kept as it was before each of the last ten signs and reports that changed it, until a `yes`. Each `undo` gives back the latest of those exactly, and is refused when none is left. That a repeated sign changes nothing is only tested.
+A *fit* is a way through the network that matches your numbers, with any repairs and before any detours.
+
+- **Open paths.** On every route, detour and way back, each junction is joined to the next by an open path, and the link has that path's length. No path is loaded as both open and closed.
+- **Distance.** The total in an offer or in `NEXT` is exactly the sum of that route's links. That `NEXT` is about your current ride is only tested.
+- **Ties.** If the search finds several fits, you're asked, and each is an option. A fit is offered only if you picked it or the search found no other. Picking an option without `...` offers it, unless it's found to be blocked. That the search finds every tie, and where an option with `...` leads, are only tested.
+- **Names.** No two junctions have the same number, name and area, character for character. Catching an accent that's written in two ways, accepting a good file, and which lines a refusal names, are only tested. Names that differ only by a no-break or invisible space aren't caught.
+- **Changes.** If a fit covers your whole string, undoing its repairs gives back your numbers, with every copy. An offer is a fit plus its detours, and keeps all of the fit's repairs. That it covers your whole string, with the fewest repairs, is only tested.
+- **Repeats.** Nothing is filled in between two copies of a number. They're only taken for two junctions if both show that number, so at such neighbors three copies can still ride out and back. A line that's read as a string never moves you. That `34 34` is read as a string and gets `bad_count`, and that a string with repeats gets the shorter one's answer, are only tested.
+- **Detours.** In an offer or after a report, each crossing of a closed path gets its own detour, and nothing else changes. The route starts and ends where it did. Every junction that it loses is listed as bypassed, and a round trip loses none. That a detour is found whenever there is one, that it starts as the shortest way, how far it's trimmed, and where a way back then rejoins, are only tested.
+- **Reports.** While your report stands, no route, detour or way back takes that path. A report closes only a path ahead: the one that you picked, or the only one that your words fit. At most ten stand, and only `undo` takes one away. A report is refused with the first that applies of `answer_first`, `not_riding`, `not_ahead` and `too_many_closures`. A refused or blocked one changes nothing. The order of the paths to pick from, and that reports never affect another rider, are only tested.
+- **Confirming.** Only `yes` starts a ride, or changes its confirmed route or where it ends. It's accepted exactly when a route is on offer, and your ride is then that route. Signs, reports and `undo` are refused while a question is open.
+- **Signs.** After a sign, your ride goes on from a junction that shows that number: the one that you picked, if you were asked. If you kept to the route, you're put where you are or that's among your options, unless the number is the last one reported or one of the next three. Which junction those numbers mean, and where you are and left the route if you strayed, are only tested.
+- **Ways back.** A way back rejoins your route where you're taken to have left it, or at most three junctions past where you'd have been by now. You then follow the route to its end, with any detours. The stretch that's left out never visits a junction twice, and on a round trip it's at most half of the confirmed distance. Finding a way back whenever there is one, and asking before an unexpected sign skips more than that half, are only tested.
+- **Undo.** Each `undo` restores your ride and reports exactly as they were before the latest sign or report that changed them. It goes back up to ten times, never past a `yes`, and is refused when nothing is left. That a repeated sign changes nothing is only tested.
 
 ## What's checked at run time
-The searches for shortest ways aren't proved. On every call, each way is checked to begin and end where it should, and each route to follow open paths that its rider hasn't reported. The proof is that no answer can skip those checks.
+The searches for shortest ways aren't proved, so the rules on open paths, reports, detours and ways back rest on checks. On every call, each way is checked to begin and end where it should, and each route to follow open paths that its rider hasn't reported. The proof is that no answer can skip those checks.
 
 ## What's only tested
 Three slow models are compared with the code, in small generated networks:
