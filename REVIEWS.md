@@ -36,3 +36,21 @@ The first two follow from the open question in NOTES.md, on neighbors that share
 4. **Should a damaged file be noticed?** Cut the sample off in the middle of `5400 closed`, after `54`. The server starts, and `90 21` is offered along that closed path, as 54 m. An empty file starts too, as does one whose lines end in a bare carriage return, and every string then gets `no_fit`.
 
 The owner has already settled README.md's limits on expected numbers, lost riders and restarts, so they aren't raised again.
+
+## 2027-01-08, second review, at 86d7377
+No new bug, and four more questions for the owner, of which the first matters most. The code hasn't changed, so the bugs and questions above still stand.
+
+**Tried,** all through the built server:
+- About 5,000 rides with 155,000 signs, reports and undos, against a model written for this review. It compared the replies word for word, so it checked which positions, ways back and trims are chosen, which the first review didn't. The 300 map-like networks had several areas, closures and parallel paths, and reports were carried from ride to ride. All agreed. The model follows NOTES.md, but I wrote it after reading the code.
+- About 5,700 routes on the sample, each with up to three wrong turns from its start, looking for answers that keep the rules and still hurt. Questions 1 and 2 come from these and from a like search of its round trips.
+- Browser openings (HTTP with URLs of up to 1 MB, TLS and STUN), half-closed connections, 2,000 riders connected at once, and stopping during a ride. While one rider sent up to 16,000 lines without waiting, another never waited more than 10 ms.
+- Area names with accents, capitals, digits or the word `in`. A network file reached by a link or a pipe, in UTF-16 (refused), with a byte order mark, and overwritten while in use.
+- A line and a star of 10,000 junctions, and grids of up to 490,000. The longest string took 0.6 s on 100,000 junctions, and 3.3 s on 490,000.
+
+### For the owner to decide
+1. **May several wrong turns in a row throw away my round trip?** On the sample, confirm `35 57 79 78 77 55 33 12 35`, which is 30100 m. Set off the wrong way, and report `56` and `34`. That gives `back 34 55`, which leaves out 21700 m. Turn round and report `56`. That gives `back 56 35` and `NEXT 35 (3050 m to the finish)`, so I'm sent home with none of the trip ridden, and was never asked anything.
+   - Each way back keeps to the limit of half as the ticket on round trips measures it, from where the one before was to rejoin. That's why I don't call it a bug, but it's the harm that the ticket set out to end.
+   - Reporting less does better: just `34`, and then `pick 1`, gives `back 34 56 78`. Should the half count from where I was last on the route?
+2. **Should I be sent on from my own finish, when it's no round trip?** On the sample, confirm `12 34 56 45 21 64`, and report `79`, `78` and `90`. That gives `back 90 64 21`, through my finish at 't Goy. There, `64` gives `NEXT 21 64 (12200 m to the finish)`, out to Cothen and straight back, and not `ARRIVED`. Detours do it too: `12 35 57 56`, `yes`, `closed`, `34`, `56` puts me at my finish with 11650 m to go. NOTES.md's rules allow both, and README.md warns only that a detour needn't be the shortest way.
+3. **Should a few minutes without a signal end my ride?** NOTES.md allows 6 hours of silence, but that's only while the phone can be reached. After `12 34 56 78` and `yes`, I had the client drop every packet for a while, and then send `next`. After 150 s the ride was still there. After 240 s the connection was reset, and the ride was lost. One that was only silent for 240 s kept its ride. This is Stet's default for TCP keepalive, and neither README.md nor NOTES.md mentions it.
+4. **Should I be told of a closed path when a longer open one joins the same junctions?** Add `path wijk rijswijk 12000` to the sample, as a bridge beside the closed 900 m ferry. `21 45 46` is offered as `15700 m = 3700 + 12000`, with no `closed` line, so only the length hints that the ferry is out. If I ride to the ferry, and type `45` and then `closed`, I'm told that there's no way round, since a report closes the bridge too. Both answers follow the tickets.
