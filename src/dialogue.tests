@@ -519,6 +519,83 @@ test "undo doesn't bring back an earlier route" {
   expect rider.say("undo").starts_with("ERR nothing_to_undo ")
 }
 
+// ## Several wrong turns on a round trip
+
+test "a rider is asked where they are before a second wrong turn costs over half of the trip" {
+  var rider = after(["35 57 79 78 77 55 33 12 35", "yes"])
+  at_bunnik = rider.say("56")
+  expect at_bunnik == """
+    at 56 Bunnik (Kromme Rijn)
+    back 56 78, to rejoin your route at 78 Odijk (Kromme Rijn)
+    NEXT 78 77 55 (19700 m to the finish)
+    """
+  expect rider.say("34") == """
+    pick 1: 34 Amelisweerd (Kromme Rijn), having left your route at 56 with 19700 m to go
+    pick 2: 34 Amelisweerd (Kromme Rijn), having left your route at 55 with 8400 m to go
+    CHOOSE Where are you?
+    """
+  rider.expect_way_back("pick 1", "34 56 78", "56 78 77 (22850 m")
+  expect rider.say("56") == at_bunnik
+
+  for line in ["undo", "undo", "34"] { _ = rider.say(line) }
+  rider.expect_way_back("pick 2", "34 55", "55 33 12 (9700 m")
+}
+
+fn Dialogue.expect_way_back(edit self, line: Str, way: Str, next: Str) {
+  said = @say(line)
+  expect said.contains("\nback {way}, ") and said.ends_with("\nNEXT {next} to the finish)")
+}
+
+// Junctions 1 to 8 are a ring. A lane from 1 passes 21, 22 and 23, which are beside 3, 5 and 7.
+fn on_ring_after(lines: [Str], metres_4_to_5: Int = 1000) -> Dialogue {
+  var text = "area A\n"
+  for i in [1, 2, 3, 4, 5, 6, 7, 8, 21, 22, 23] { text.add("junction {i} {i} J\n") }
+  for i in 1..=8 {
+    text.add("path {i} {i % 8 + 1} {if i == 4 { metres_4_to_5 } else { 1000 }}\n")
+  }
+
+  for ends in ["1 21", "21 22", "22 23"] { text.add("path {ends} 500\n") }
+  for ends in ["21 3", "22 5", "23 7"] { text.add("path {ends} 600\n") }
+
+  var rider = Dialogue(sample.parse(text))
+  for line in lines { expect not rider.say(line).contains("ERR ") }
+
+  rider
+}
+
+test "ways back may add up to exactly half, and start afresh once the rider has rejoined" {
+  var rider = on_ring_after(["1 2 3 4 5 6 7 8 1", "yes", "21"])
+  rider.expect_way_back("pick 1", "21 3", "3 4 5 (6600 m")
+  rider.expect_way_back("22", "22 5", "5 6 7 (4600 m")
+  rider.expect_way_back("23", "23 22 5", "22 5 6 (5100 m")
+
+  _ = rider.say("5")
+  rider.expect_way_back("23", "23 7", "7 8 1 (2600 m")
+
+  for _ in 0..3 { _ = rider.say("undo") }
+  rider.expect_way_back("23", "23 22 5", "22 5 6 (5100 m")
+}
+
+test "they may not add up to a metre more" {
+  var rider = on_ring_after(["1 2 3 4 5 6 7 8 1", "yes", "21", "pick 1"], metres_4_to_5: 1001)
+  rider.expect_way_back("22", "22 21 3", "21 3 4 (7101 m")
+}
+
+test "a report doesn't change what they've left out" {
+  var rider = on_ring_after(["1 2 3 4 5 6 7 8 1", "yes", "21", "pick 1", "22", "closed 8 1"])
+  expect rider.say("23") == """
+    pick 1: 23 J (A), having left your route at 22 with 6700 m to go
+    pick 2: 23 J (A), on your route with 1500 m to go
+    CHOOSE Where are you?
+    """
+  rider.expect_way_back("pick 1", "23 22 5", "22 5 6 (7200 m")
+}
+
+test "they may leave out more of a route that isn't a round trip" {
+  var rider = on_ring_after(["1 2 3 4 5 6 7 8", "yes", "21"])
+  rider.expect_way_back("22", "22 23 7", "23 7 8 (2100 m")
+}
+
 // ## Reporting a closed path
 
 test "a rider at a barrier is led round it" {
