@@ -26,7 +26,12 @@ fn draw_round_trip(edit rng: random.Rng, world: Frozen<Network>) -> Ride {
 }
 
 fn Ride.trip(self, confirmed: [JunctionId]) -> Trip {
-  Trip { ..Trip(@ahead.network, confirmed), ahead: @ahead.junctions, links_back: @links_back }
+  Trip {
+    ..Trip(@ahead.network, confirmed),
+    ahead: @ahead.junctions,
+    links_back: @links_back,
+    metres_left_out: @metres_left_out,
+  }
 }
 
 test "signs place a rider, and ways lead back, just as in the model" {
@@ -110,4 +115,31 @@ test "no unexpected sign costs over half of a round trip, unless the rider says 
   }
 
   expect shortcuts > 100
+}
+
+test "nor do any number of wrong turns together, before the rider is back on the route" {
+  var rng = random.new(14), added_up = 0
+  for _ in 0..1000 {
+    world = small_world.draw_untied(edit rng)
+    var rider = draw_round_trip(edit rng, world)
+    whole = rider.ahead.metres()
+
+    // How much of the trip there was to go when they were last on it.
+    var to_go = whole
+    for _ in 0..12 {
+      options = locate(rider, world.junctions[rng.below(world.junctions.size)].number)
+      position = rng.choice(options.filter(option => option.links_strayed > 0)) else continue
+      moved = rider.moved_to(position) else continue
+      if position.links_followed >= rider.links_back {
+        to_go = rider.metres_on_route(position.links_followed)
+      } else if to_go > rider.metres_on_route() > moved.metres_on_route() {
+        added_up += 1
+      }
+
+      expect 2 * (to_go - moved.metres_on_route()) <= whole
+      rider = moved
+    }
+  }
+
+  expect added_up > 100
 }

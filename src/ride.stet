@@ -12,12 +12,16 @@ const lookahead = 3
 pub type Ride {
   pub readonly ahead: Route,
   pub readonly links_back: Size = 0,
-  pub readonly reports: Reports,  // from this ride and the connection's earlier ones
+  pub readonly metres_left_out: Size = 0,  // by ways back, since the rider was last on the route
+  pub readonly reports: Reports,           // from this ride and the connection's earlier ones
   pub readonly confirmed: ProofOnly<Route>,
   round_trip_metres: Int?,
 }
   claim @links_back <= @ahead.links.size
   claim @round_trip_metres == if @is_round_trip() { @confirmed.links.sum() } else { none }
+
+  // However many wrong turns a rider takes before they rejoin, they keep half of a round trip.
+  claim if @is_round_trip() { 2 * @metres_left_out <= @confirmed.links.sum() }
 
   // Whatever its ways back and detours, it ends where the confirmed route does.
   claim @ahead.finish() == @confirmed.finish()
@@ -33,6 +37,16 @@ pub spec fn Ride.is_round_trip(self) -> Bool { @confirmed.start() == @confirmed.
 // Whether a way back from the start of `ahead` may leave out the route up to this many links on.
 spec fn Ride.may_cut_to(self, links: Int) -> Bool {
   not @is_round_trip() or 2 * @ahead.links[@links_back..links].sum() <= @confirmed.links.sum()
+}
+
+// What the ways back will have left out in all, for a rider who follows `ahead` for some links and
+// is then to rejoin it further on. That starts afresh if they got as far as the route.
+spec fn Ride.total_left_out(self, links_followed: Int, rejoined_at: Int) -> Int {
+  if links_followed < @links_back {
+    @metres_left_out + @ahead.links[@links_back..rejoined_at].sum()
+  } else {
+    @ahead.links[links_followed..rejoined_at].sum()
+  }
 }
 
 pub spec fn is_tail(tail: [JunctionId], whole: [JunctionId]) -> Bool {
@@ -81,6 +95,7 @@ pub fn Ride.advanced(self, links: Size) -> Ride {
   Ride {
     ahead: @ahead.after(links),
     links_back: max(@links_back - links, 0),
+    metres_left_out: if links < @links_back { @metres_left_out } else { 0 },
     reports: @reports,
     confirmed: @confirmed,
     round_trip_metres: @round_trip_metres,
@@ -107,11 +122,16 @@ pub fn Ride.moved_to(self, position: Position) -> Ride? {
     may_rejoin(@ahead.junctions[left_at..], position.links_strayed, moved.on_route())
   }
 
-  // On a round trip, no way back leaves out more than half of the trip.
-  claim if result is some(moved) and @is_round_trip() {
-    left_at = max(position.links_followed, @links_back)
+  // The total misses nothing that a way back leaves out.
+  claim if result is some(moved) {
     rejoined_at = @ahead.junctions.size - moved.on_route().size
-    2 * @ahead.links[left_at..rejoined_at].sum() <= @confirmed.links.sum()
+    moved.metres_left_out == @total_left_out(position.links_followed, rejoined_at)
+  }
+
+  // On a round trip, the ways back together leave out at most half of the trip.
+  claim if result is some(moved) and @is_round_trip() {
+    rejoined_at = @ahead.junctions.size - moved.on_route().size
+    2 * @total_left_out(position.links_followed, rejoined_at) <= @confirmed.links.sum()
   }
 
   left = @advanced(position.links_followed)
@@ -176,6 +196,7 @@ fn Ride.with_way_back(self, way: [JunctionId]) -> Ride {
   Ride {
     ahead: way_back.followed_by(rest.after(meeting)),
     links_back: way_back.links.size,
+    metres_left_out: @metres_left_out + rest.links[..meeting].sum(),
     reports: @reports,
     confirmed: @confirmed,
     round_trip_metres: @round_trip_metres,
@@ -274,6 +295,7 @@ pub spec fn Ride.is_diverted_to(self, after: Ride, closed: Crossing, detours: [D
   after.reports.paths == @reports.paths + [closed]
     and after.ahead.start() == @ahead.start()
     and after.ahead.finish() == @ahead.finish()
+    and after.metres_left_out == @metres_left_out
     and detour.accounts_for(@ahead.junctions, after.ahead.junctions, detours)
     and if @is_round_trip() {
       every each in detours { each.bypassed.is_empty() }
@@ -308,6 +330,7 @@ pub fn Ride.diverted(self, closed: Crossing) -> (Ride, List<Detour>) {
   ride = Ride {
     ahead: way_back.followed_by(rest),
     links_back: way_back.links.size,
+    metres_left_out: @metres_left_out,
     reports,
     confirmed: @confirmed,
     round_trip_metres: @round_trip_metres,

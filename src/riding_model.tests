@@ -56,6 +56,7 @@ pub data Trip {
   confirmed_metres: Int,
   ahead: List<JunctionId>,
   links_back: Int,
+  metres_left_out: Int = 0,
 }
 
 pub fn Trip.new(world: Network, walk: [JunctionId]) -> Trip {
@@ -67,6 +68,12 @@ pub fn Trip.new(world: Network, walk: [JunctionId]) -> Trip {
   }
 }
 
+// What the ways back leave out in all, if the one from this position ends at a place in `ahead`.
+fn Trip.total_to(self, world: Network, position: Position, at: Int) -> Int {
+  earlier = if position.links_followed >= @links_back { 0 } else { @metres_left_out }
+  earlier + links_of(world, @ahead[max(position.links_followed, @links_back)..=at]).sum()
+}
+
 // The places in `ahead` where a way back from this position may end.
 fn Trip.rejoining_points(self, world: Network, position: Position) -> List<Int> {
   left_at = max(position.links_followed, @links_back)
@@ -76,14 +83,19 @@ fn Trip.rejoining_points(self, world: Network, position: Position) -> List<Int> 
     cut = @ahead[left_at..=at]
     at <= left_at + position.links_strayed + 3
       and Set.of(cut).size == cut.size
-      and (not is_round_trip or links_of(world, cut).sum() <= half)
+      and (not is_round_trip or @total_to(world, position, at) <= half)
   })
 }
 
 pub fn Trip.moved_to(self, world: Network, position: Position) -> Trip? {
   followed = position.links_followed
   if position.links_strayed == 0 {
-    return Trip { ..self, ahead: @ahead[followed..], links_back: max(@links_back - followed, 0) }
+    ahead = @ahead[followed..]
+    if followed >= @links_back {
+      return Trip { ..self, ahead, links_back: 0, metres_left_out: 0 }
+    }
+
+    return Trip { ..self, ahead, links_back: @links_back - followed }
   }
 
   points = @rejoining_points(world, position)
@@ -92,7 +104,12 @@ pub fn Trip.moved_to(self, world: Network, position: Position) -> Trip? {
     off_route = way.walk[..way.walk.size - 1]
     if trips.is_empty() or off_route.all(id => not @ahead[points[0]..].has(id)) {
       meeting = points.filter(at => @ahead[at] == way.end())[0]
-      trips.push(Trip { ..self, ahead: off_route + @ahead[meeting..], links_back: off_route.size })
+      trips.push(Trip {
+        ..self,
+        ahead: off_route + @ahead[meeting..],
+        links_back: off_route.size,
+        metres_left_out: @total_to(world, position, meeting),
+      })
     }
   }
 
