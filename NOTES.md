@@ -10,7 +10,7 @@
 4. My numbers are changed as little as possible, and I'm told of every change.
 5. No route becomes my ride until I've said yes to it.
 6. However lost I get, my ride still ends where I said that it would.
-7. On a round trip, no way back leaves out more than half of the trip.
+7. On a round trip, however many wrong turns I take before I rejoin, my ways back together leave out at most half of the trip.
 8. `undo` puts me back exactly as I was before the sign or report that it takes back.
 9. I'm never sent along a path that the file says is closed.
 10. While my report stands, I'm never sent along that path, on any route, detour or way back.
@@ -37,7 +37,8 @@
 - Where two points of the route are exactly as near to a lost rider, the file's order settles which they're taken to have left at.
 - A junction on the route counts once for each time that the route passes it, and as a wrong turn too only if a way back couldn't rejoin there. One off the route that both searches find counts once, unless the second has the rider leave the route beyond where the first could rejoin it. Then each point where they may have left is listed.
 - A way back rejoins where the rider left the route, or up to three junctions past where they'd have been by now, but never past a point where the route revisits a junction. It goes to the nearest of those, unless a way that's at most twice as long leaves less to ride, and doesn't touch the route ahead before it rejoins.
-- A round trip is a confirmed route that ends at the very junction where it began. On one, a way back also leaves out at most half of the confirmed distance, measured along the route from where the rider left it, or from where their earlier way back was to rejoin it. That limit counts too in deciding whether they're asked where they are. Reports change neither the limit nor whether a ride is a round trip.
+- A round trip is a confirmed route that ends at the very junction where it began. On one, what the ways back leave out adds up, measured along the route with its detours, and the total is at most half of the confirmed distance. That limit counts too in deciding whether the rider is asked where they are.
+- The total starts afresh once a sign or pick has the rider on the route, or leaving it, at or past where they were to rejoin. `undo` restores it. Reports don't change the total, the limit or whether a ride is a round trip.
 - Each `undo` takes back one more of the last ten signs and reports, and a `yes` leaves none to take back. Taking back a report reopens what it closed. A sign or report that needed a `pick` counts once. One that changes nothing doesn't count: a repeat that leaves the rider where they were, a refused one, or one whose question was dropped.
 - Signs, reports and `undo` are refused while a question is open. A new string replaces the question, and a refused line leaves it open.
 - Junctions read alike if all that's printed for them is the same, however the file writes it. So leading zeros, runs of spaces, and whether an accented letter is one character or two don't tell them apart, but capitals do.

@@ -110,7 +110,7 @@ A *fit* is a way through the network that matches your numbers, with any repairs
 - **Reports.** While your report stands, no route, detour or way back takes that path. A report closes only a path ahead: the one that you picked, or the only one that your words fit. At most ten stand, and only `undo` takes one away. A report is refused with the first that applies of `answer_first`, `not_riding`, `not_ahead` and `too_many_closures`. A refused or blocked one changes nothing. The order of the paths to pick from, and that reports never affect another rider, are only tested.
 - **Confirming.** Only `yes` starts a ride, or changes its confirmed route or where it ends. It's accepted exactly when a route is on offer, and your ride is then that route. Signs, reports and `undo` are refused while a question is open.
 - **Signs.** After a sign, your ride goes on from a junction that shows that number: the one that you picked, if you were asked. If you kept to the route, you're put where you are or that's among your options, unless the number is the last one reported or one of the next three. Which junction those numbers mean, and where you are and left the route if you strayed, are only tested.
-- **Ways back.** A way back rejoins your route where you're taken to have left it, or at most three junctions past where you'd have been by now. You then follow the route to its end, with any detours. The stretch that's left out never visits a junction twice, and on a round trip it's at most half of the confirmed distance. Finding a way back whenever there is one, and asking before an unexpected sign skips more than that half, are only tested.
+- **Ways back.** A way back rejoins your route where you're taken to have left it, or at most three junctions past where you'd have been by now. You then follow the route to its end, with any detours. The stretch that a way back leaves out never visits a junction twice. On a round trip, those stretches add up to at most half of the confirmed distance, until you're taken to have reached the route at or past where you were to rejoin. A report doesn't change that total. Finding a way back whenever there is one, and asking before an unexpected sign skips more than that half, are only tested.
 - **Undo.** Each `undo` restores your ride and reports exactly as they were before the latest sign or report that changed them. It goes back up to ten times, never past a `yes`, and is refused when nothing is left. That a repeated sign changes nothing is only tested.
 
 ## What's checked at run time

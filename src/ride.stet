@@ -34,16 +34,21 @@ pub spec fn Ride.on_route(self) -> [JunctionId] { @ahead.junctions[@links_back..
 
 pub spec fn Ride.is_round_trip(self) -> Bool { @confirmed.start() == @confirmed.finish() }
 
+// The total so far, and the route up to this many links along `ahead`.
+spec fn Ride.left_out_to(self, links: Int) -> Int {
+  @metres_left_out + @ahead.links[@links_back..links].sum()
+}
+
 // Whether a way back from the start of `ahead` may leave out the route up to this many links on.
 spec fn Ride.may_cut_to(self, links: Int) -> Bool {
-  not @is_round_trip() or 2 * @ahead.links[@links_back..links].sum() <= @confirmed.links.sum()
+  not @is_round_trip() or 2 * @left_out_to(links) <= @confirmed.links.sum()
 }
 
 // What the ways back will have left out in all, for a rider who follows `ahead` for some links and
 // is then to rejoin it further on. That starts afresh if they got as far as the route.
 spec fn Ride.total_left_out(self, links_followed: Int, rejoined_at: Int) -> Int {
   if links_followed < @links_back {
-    @metres_left_out + @ahead.links[@links_back..rejoined_at].sum()
+    @left_out_to(rejoined_at)
   } else {
     @ahead.links[links_followed..rejoined_at].sum()
   }
@@ -166,13 +171,19 @@ fn Ride.rejoined(self, from: JunctionId, links_strayed: Size) -> Ride? {
   claim if result is some(moved) { identical(moved.confirmed, @confirmed) }
   claim if result is some(moved) { moved.reports == @reports }
   claim if result is some(moved) { may_rejoin(@on_route(), links_strayed, moved.on_route()) }
-  claim if result is some(moved) { @may_cut_to(@ahead.junctions.size - moved.on_route().size) }
+  claim if result is some(moved) {
+    rejoined_at = @ahead.junctions.size - moved.on_route().size
+    @may_cut_to(rejoined_at) and moved.metres_left_out == @left_out_to(rejoined_at)
+  }
 
   goals = @ahead.junctions[@links_back..=@rejoin_limit(links_strayed)]
   ways = explore.ways_to_near_goals(@ahead.network, [from], :open_paths(@reports), goals)
   on_route = Set.of(@ahead.junctions[@links_back..])
   var best = @with_way_back(try ways.first())
   for way in ways[1..] {
+    invariant best.on_route().size <= @on_route().size
+      and best.metres_left_out == @left_out_to(@ahead.junctions.size - best.on_route().size)
+
     // A way that has already met the route would be cutting across it, or riding it backward.
     if way[..way.size - 1].any(id => on_route.has(id)) { continue }
     other = @with_way_back(way)
@@ -183,11 +194,15 @@ fn Ride.rejoined(self, from: JunctionId, links_strayed: Size) -> Ride? {
 }
 
 fn Ride.with_way_back(self, way: [JunctionId]) -> Ride {
+  proved require way.size > 0
+    and @on_route().find(way[way.size - 1]) is some(at)
+    and @may_cut_to(@links_back + at)
   claim way.first() == result.ahead.start()
   claim result.ahead.finish() == @ahead.finish()
   claim result.ahead.is_on(@ahead.network)
   claim identical(result.confirmed, @confirmed) and result.reports == @reports
   claim @on_route().find(way[way.size - 1]) is some(at) and result.on_route() == @on_route()[at..]
+  claim result.metres_left_out == @left_out_to(@ahead.junctions.size - result.on_route().size)
 
   way_back =
     Route.avoiding(@ahead.network, @reports, way) else panic("only open paths were explored")
@@ -206,7 +221,7 @@ fn Ride.with_way_back(self, way: [JunctionId]) -> Ride {
 // How many links along `ahead` a rider who strayed from its start may rejoin it. A round trip
 // passes near its own finish, so with no limit a way back could cut out the whole trip. Hence it's
 // a little past where the rider would have been by now, or before the route revisits a junction or
-// more than half of a round trip is left out.
+// more than half of a round trip is left out in all.
 pub fn Ride.rejoin_limit(self, links_strayed: Size) -> Size {
   claim @links_back <= result <= min(@links_back + links_strayed + 3, @ahead.links.size)
   claim has_no_loop(@ahead.junctions[@links_back..=result])
@@ -226,7 +241,7 @@ pub fn Ride.rejoin_limit(self, links_strayed: Size) -> Size {
     }
 
     metres_cut += @ahead.links[limit]
-    if @round_trip_metres is some(whole) and 2 * metres_cut > whole { break }
+    if @round_trip_metres is some(whole) and 2 * (@metres_left_out + metres_cut) > whole { break }
     limit += 1
   }
 

@@ -97,14 +97,16 @@ test "a way back may leave out exactly half of a round trip, and not a metre mor
   expect round_trip([100, 101, 100, 100]).lost_at(4).numbers() == [4, 2, 1, 2, 3, 0]
 }
 
-test "it's half of the whole trip, from where the rider left it or was to rejoin it" {
+test "it's half of the whole trip, from where the rider left it, however many ways back it takes" {
   ride = round_trip([150, 100, 100, 50])
   expect ride.lost_at(5, links_followed: 1).numbers() == [5, 3, 0]
   expect ride.advanced(1).lost_at(5).numbers() == [5, 3, 0]
 
-  lost = ride.lost_at(4)
+  // The extra metre keeps the two ways from 3 to 1 from being equally long.
+  lost = round_trip([150, 100, 100, 51]).lost_at(4)
   expect lost.numbers() == [4, 2, 1, 2, 3, 0]
-  expect lost.lost_at(5).numbers() == [5, 3, 0]
+  expect lost.lost_at(5).numbers() == [5, 3, 2, 1, 2, 3, 0]
+  expect lost.lost_at(5, links_followed: 2).numbers() == [5, 3, 0]
 }
 
 // ## Reported closures

@@ -61,6 +61,7 @@ pub fn Route.metres(self) -> Int {
 pub fn Route.after(self, count: Size) -> Route {
   require count <= @links.size
   claim result.junctions == @junctions[count..] and result.is_on(@network)
+  claim result.links == @links[count..]
   claim result.links.sum() == @links.sum() - @links[..count].sum()
 
   Route { network: @network, junctions: @junctions[count..], links: @links[count..] }
