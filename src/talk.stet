@@ -1,6 +1,7 @@
 // Handles one connection: it reads each line, and sends the reply.
 import cores
 import net
+import sockets { Sockets }
 import server/listener
 import ./dialogue { Dialogue }
 import ./network { Network }
@@ -22,6 +23,15 @@ pub const options: listener.Options = listener.Options {
 
 pub fn handle_connection(edit connection: listener.Connection, network: Frozen<Network>) {
   claim before Dialogue.respond(answering, _) { identical(answering.network, network) }
+
+  // The system is told to wait for a rider who's out of reach for as long as they may be silent.
+  claim before read_request(reading) {
+    last Sockets.set_option(socket, option, value) returned _
+      and socket == reading.socket
+      and option is :user_timeout
+      and value is :time(allowed)
+      and allowed > reading.idle_timeout
+  }
 
   var dialogue = Dialogue(network)
   connection.send(reply.hello)
