@@ -16,6 +16,7 @@
 10. While my report stands, I'm never sent along that path, on any route, detour or way back.
 11. A report or a trim never changes where I am or where my ride ends, and I'm told of every junction that it leaves out.
 12. Nothing that I report changes another rider's answers.
+13. Being out of reach between requests ends my ride no sooner than silence would.
 
 ## Other rules
 - A string gets one repair for every three numbers, rounded down, or one more if all its repairs are skips. Copies of a number in a row count as one number here, and dropping a copy isn't one of those repairs.

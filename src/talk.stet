@@ -33,6 +33,7 @@ pub fn handle_connection(edit connection: listener.Connection, network: Frozen<N
       and allowed > reading.idle_timeout
   }
 
+  allow_lost_signal(connection.socket)
   var dialogue = Dialogue(network)
   connection.send(reply.hello)
   loop {
@@ -54,6 +55,15 @@ pub fn handle_connection(edit connection: listener.Connection, network: Frozen<N
     } catch Refusal(reason) {
       connection.send(reply.refused(reason))
     }
+  }
+}
+
+// Left alone, the system drops a phone that misses its keepalive probes for a few minutes, or a
+// resent reply for a quarter of an hour. This option overrides both, so that the idle timeout comes
+// first. The probes go on, which keeps the connection known to the routers on its way.
+fn allow_lost_signal(socket: net.Conn) {
+  if Sockets.set_option(socket, :user_timeout, :time(riding_timeout + 1m)) is :failed(reason) {
+    Log.line("a lost signal may end this ride early, as its timeout couldn't be set: {reason}")
   }
 }
 
