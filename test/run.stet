@@ -1,11 +1,8 @@
 // Runs the built server on a grid the size of the Dutch network, with the longest strings that it
-// allows and many riders at once. PROGRAM is the server's path, and PORT is a free port.
-import exec
-import io
+// allows and many riders at once.
 import net
 import random
-import settings
-import unix
+import ./client { expect_reply, send }
 
 const side = 100
 const link_metres = 1500
@@ -22,21 +19,6 @@ fn grid_text(numbers: [Int]) -> Text {
 }
 
 fn spaced(numbers: [Int]) -> Text { numbers.map(number => "{number}").join(" ") }
-
-fn send(rider: net.Conn, line: Str) { rider.add("{line}\n".bytes) }
-
-// Reads one whole reply, which has to contain `wanted`.
-fn expect_reply(rider: net.Conn, wanted: Str) {
-  var text = ""
-  while not (text.ends_with("\n") and text.lines().any(line => line[0] is 'A'..='Z')) {
-    text.add((rider.next() else panic("the server hung up")).utf8_lossy())
-  }
-
-  if not text.contains(wanted) {
-    Log.line("wanted {wanted}, but got {text}")
-    panic("wrong reply")
-  }
-}
 
 // The quickest of three tries, since the machine may be busy.
 fn time_to_answer(rider: net.Conn, line: Str) -> Duration {
@@ -155,14 +137,7 @@ fn check_repeats(rider: net.Conn, route: [Int]) {
 fn main() {
   var rng = random.new(1)
   numbers = List.filled_by(side * side, _ => 1 + rng.below(99))
-  io.save("grid.txt", grid_text(numbers))
-
-  program = Env.get("PROGRAM") else panic("PROGRAM isn't set")
-  port = settings.port("PORT") else panic("PORT isn't set")
-  command = exec.any_program(program, ["--listen", "127.0.0.1:{port}", "--network", "grid.txt"])
-  :started(server) = exec.start(command, exec.Start { output: :pipe, error: :inherit })
-    else panic("the server didn't start")
-  if Exec.stream(server, :output)?.next() is none { panic("the server didn't start") }
+  server = client.start_server(grid_text(numbers))
 
   // Out along the first row and back along the second, with every tenth number mistyped.
   route = numbers[..side] + numbers[side..2 * side].reversed()
@@ -170,7 +145,7 @@ fn main() {
   nonsense = List.filled_by(200, _ => 1 + rng.below(99))
 
   var riders = List<net.Conn>()
-  for _ in 0..100 { riders.push(net.connect("127.0.0.1", port)) }
+  for _ in 0..100 { riders.push(client.connect()) }
   for rider in riders { expect_reply(rider, "HELLO") }
 
   exchanges: List<(Text, Text)> = [
@@ -214,9 +189,5 @@ fn main() {
   check_many_crossings(riders[0], route)
   check_repeats(riders[1], route)
 
-  // On Windows, :term is a kill.
-  stopped = exec.stop(server, :term, 10s)
-  if stopped is not :exited(0) and Process.system() is not :windows {
-    panic("the server didn't stop cleanly")
-  }
+  client.stop_server(server)
 }
