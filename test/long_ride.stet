@@ -1,6 +1,7 @@
 // Runs the built server with a ride that detours have made two million links long. Other riders
 // wait while a sign or a pick is answered, so none may take much longer than making that ride did.
 import net
+import random
 import ./client { expect_reply, read_reply, send }
 
 const ring_size = 10_000
@@ -13,6 +14,24 @@ fn ring_text(numbers: Int) -> Text {
   }
 
   for i in 0..ring_size { text.add("path {i} {(i + 1) % ring_size} 1000\n") }
+
+  text
+}
+
+// Every tenth junction of the ring has a dead end, which shows 500.
+fn dead_ends_text() -> Text {
+  List.filled_by(ring_size / 10, i => "junction d{i} 500 D{i}\npath {10 * i} d{i} 100\n").join("")
+}
+
+// A lane of 200 links leads from J0 to the one 600. From there, a path that's only a little longer
+// than the lane leads to each of the ride's next 200 junctions.
+fn hub_text() -> Text {
+  var text = "junction h1 0 H1\npath 0 h1 2000\n"
+  for i in 2..=200 {
+    text.add("junction h{i} {if i == 200 { 600 } else { 0 }} H{i}\npath h{i - 1} h{i} 2000\n")
+  }
+
+  for i in 1..=200 { text.add("path h200 {ring_size - i} 400500\n") }
 
   text
 }
@@ -72,4 +91,33 @@ fn check_every_option_is_listed() {
   client.stop_server(server)
 }
 
-fn main() { check_every_option_is_listed() }
+// After its first sign, a rider reports any signs, picks any positions and names any paths.
+fn check_drawn_lines(network: Str, first_sign: Int) {
+  server = client.start_server(network)
+  rider = Rider()
+  var rng = random.new(2)
+  for turn in 0..12 {
+    sign = if turn == 0 { first_sign } else { [first_sign, 998, 999, rng.below(100)][rng.below(4)] }
+    options = rider.say("{sign}").count("pick ")
+
+    // Wrong turns come first, and are few.
+    if options > 0 {
+      _ = rider.say("pick {if turn % 2 == 0 { 1 } else { 1 + rng.below(options) }}")
+    }
+
+    number = 1 + rng.below(2)
+    for line in ["closed {number} {number + 1}", "no"] { _ = rider.say(line) }
+  }
+
+  client.stop_server(server)
+}
+
+fn main() {
+  check_every_option_is_listed()
+
+  // Each network gives the server many of something to choose among.
+  check_drawn_lines(ring_text(99), 50)                      // positions on the route
+  check_drawn_lines(ring_text(99) + dead_ends_text(), 500)  // positions off it
+  check_drawn_lines(ring_text(99) + hub_text(), 600)        // ways back
+  check_drawn_lines(ring_text(2), 999)                      // paths with the same two numbers
+}
