@@ -51,7 +51,7 @@ Connect with any line client, such as `nc 127.0.0.1 7000`. Here `>` marks what t
 A request is one line of UTF-8, of up to 2,048 bytes. A reply ends with the one line that begins in capitals: `HELLO`, `CHOOSE`, `CONFIRM`, `NEXT`, `ARRIVED`, `OK`, `BYE`, or `ERR` with a code and a sentence. There's no sign-in, and a ride lasts as long as its connection. NOTES.md has the finer rules.
 
 ## What ends a ride
-Being out of reach between requests counts as silence, which a ride is allowed for six hours. That rests on Linux's TCP user timeout, and hasn't been tried on other systems. Apart from `quit` or confirming another route, these can still end a ride:
+Being out of reach between requests counts as silence, which a ride is allowed for six hours. A reply that you missed meanwhile may take two minutes to follow. This rests on Linux's TCP user timeout, and hasn't been tried on other systems. Apart from `quit` or confirming another route, these can still end a ride:
 - Six hours of silence, or two minutes of it partway through a line. Before your first `yes`, and once you've arrived, the six hours are 15 minutes.
 - Taking none of a very long reply for a minute, as when you lose your signal partway through it.
 - Your phone or its network dropping the connection, or giving you a new address, as a switch from Wi-Fi does.
@@ -96,7 +96,7 @@ With 10,000 junctions, a usual string takes a millisecond or two to fit, and the
 - **An expected number is always believed.** A sign that's the last one reported, or one of the next three, gets no question, on a round trip too. So a rider at another junction with that number is misplaced. On the sample's `12 35 57 79 12`, one who reports nothing until Doorn is told that they're still in Utrecht.
 - **A lost rider picks only among the near junctions** with that number, and theirs may not be one. They're taken to have left the route where they were last seen or where it's nearest, so between the arms of a horseshoe they may be sent back to the one that they've ridden.
 - **The network is read once,** at the start. A new closure for all riders takes a restart, which ends every ride.
-- **Detours have no limit on their length,** and other riders wait while a sign or a report is answered. That's usually a millisecond or two, but about half a second for a ride that detours have made two million links long.
+- **Detours have no limit on their length,** and other riders wait while a sign or a report is answered. That's usually a millisecond or two, but up to about a quarter of a second for a ride that detours have made two million links long, even if a sign then has 20,000 options.
 
 If you're misplaced, the `at` line names a junction that you aren't at. Type `undo` if that sign moved you, or `no` if you're asked and no option is right. Then report the next sign that you come to. Or start afresh from where you are: type the numbers from there on, with `in` and the area if need be, and then `yes`.
 
@@ -130,4 +130,4 @@ Three slow models are compared with the code, in small generated networks:
 - One tries every way, to check where a sign places a rider, and which way back they get, on round trips too. No two ways in its networks are equally long, since no rule chooses between those.
 - One holds whole conversations, to check the replies word for word, that a detour starts as the shortest and how it's trimmed, when a route is blocked, and what `closed`, `no` and `undo` do.
 
-Generated strings with repeats are compared with the shorter ones. Generated files test which repeated paths and junctions are refused. Examples test the rest of reading the file, the commands, the line limit and each timeout, shutdown, and many riders at once, some of them reporting closures. On 10,000 junctions, a script checks that an oddly filled line costs no more than twice the longest string, and that riding doesn't wait for other people's fits.
+Generated strings with repeats are compared with the shorter ones. Generated files test which repeated paths and junctions are refused. Examples test the rest of reading the file, the commands, the line limit and each timeout, shutdown, and many riders at once, some of them reporting closures. On 10,000 junctions, a script checks that an oddly filled line costs no more than twice the longest string, and that riding doesn't wait for other people's fits. Another times drawn signs, picks and reports on rides of two million links.

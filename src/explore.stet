@@ -53,6 +53,12 @@ fn Explorer.way_to(self, id: JunctionId) -> List<JunctionId> {
   way
 }
 
+// The last junction but one on that way, or none for a start.
+fn Explorer.previous(self, id: JunctionId) -> JunctionId? {
+  (node, _) = try @search.paths.last_step(Int(id))
+  JunctionId(node)
+}
+
 pub spec fn leads(way: [JunctionId], starts: [JunctionId], goals: [JunctionId]) -> Bool {
   way.size > 0 and starts.has(way[0]) and goals.has(way[way.size - 1])
 }
@@ -81,23 +87,34 @@ pub fn shortest_route(
   none
 }
 
-// The shortest way to the nearest goal, and then to each other that's at most twice as far.
+// The shortest way to the nearest goal, and then to each other that's at most twice as far. Of
+// those others, it leaves out any that passes through a junction in `not_through` before its end.
 pub fn ways_to_near_goals(
   network: Network,
   starts: [JunctionId],
   passage: Passage,
   goals: [JunctionId],
+  not_through: Set<JunctionId> = Set(),
 ) -> List<List<JunctionId>> {
   claim every way in result { leads(way, starts, goals) }
 
   goal_set = Set.of(goals)
   var explorer = Explorer(network, starts, passage)
-  var ways = List<List<JunctionId>>(), radius: Int? = none
-  while ways.size < goal_set.size and explorer.next() is some((id, metres)) {
+  var ways = List<List<JunctionId>>(), radius: Int? = none, goals_left = goal_set.size
+
+  // The junctions whose ways pass through one. There may be thousands of such ways, each long, so
+  // they're ruled out without being listed.
+  var beyond = Set<JunctionId>()
+  while goals_left > 0 and explorer.next() is some((id, metres)) {
     if radius is some(limit) and metres > limit { break }
+    if explorer.previous(id) is some(before) and (not_through.has(before) or beyond.has(before)) {
+      beyond.add(id)
+    }
+
     if goal_set.has(id) {
+      goals_left -= 1
       if radius is none { radius = 2 * metres }
-      ways.push(explorer.way_to(id))
+      if ways.is_empty() or not beyond.has(id) { ways.push(explorer.way_to(id)) }
     }
   }
 

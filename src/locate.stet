@@ -20,20 +20,19 @@ pub fn locate(ride: Ride, sign: Number) -> List<Position> {
   }
 
   near_last_seen = positions_near(ride, ride.ahead.junctions[..1], sign)
+  rejoin_limits =
+    Map.of(near_last_seen, near => (near.junction, ride.rejoin_limit(near.links_strayed)))
   on_route = positions_on_route(ride, sign)
   if not on_route.is_empty() {
-    return near_last_seen.filter(near => { not on_route.any(on => covers(ride, near, on)) })
-      + on_route
+    settled = junctions_of(on_route.filter(on => is_covered(on, rejoin_limits)))
+    return near_last_seen.filter(near => not settled.has(near.junction)) + on_route
   }
 
   further_on =
     positions_near(ride, ride.ahead.junctions, sign).filter(position => position.links_followed > 0)
 
   // If the rider has to say how they got to a junction, every answer has to be there to pick.
-  in_doubt = further_on
-    .filter(position => { not near_last_seen.any(near => covers(ride, near, position)) })
-    .map(position => position.junction)
-
+  in_doubt = junctions_of(further_on.filter(position => not is_covered(position, rejoin_limits)))
   near_last_seen + further_on.filter(position => in_doubt.has(position.junction))
 }
 
@@ -68,22 +67,41 @@ fn positions_near(ride: Ride, stretch: [JunctionId], sign: Number) -> List<Posit
   claim every position in result { explains(ride, sign, position) }
 
   network = ride.ahead.network
-  var positions = List<Position>()
 
   // Closed paths count, since a lost rider may have got past the barrier.
-  for way in explore.ways_to_near_goals(network, stretch, :all_paths, network.numbered(sign)) {
+  ways = explore.ways_to_near_goals(network, stretch, :all_paths, network.numbered(sign))
+  passes = passes_of(stretch, Set.of(ways.map(way => way[0])))
+  var positions = List<Position>()
+  for way in ways {
     links_strayed = way.size - 1
-    for links_followed, id in stretch {
-      if id == way[0] {
-        positions.push(Position { junction: way[links_strayed], links_followed, links_strayed })
-      }
+    for links_followed in passes[way[0]] {
+      positions.push(Position { junction: way[links_strayed], links_followed, links_strayed })
     }
   }
 
   positions
 }
 
-// Whether the way back from `near` can rejoin where `other` left, so that there's no need to ask.
-fn covers(ride: Ride, near: Position, other: Position) -> Bool {
-  near.junction == other.junction and other.links_followed <= ride.rejoin_limit(near.links_strayed)
+// How many links along a stretch it passes each of some junctions, in riding order.
+fn passes_of(stretch: [JunctionId], wanted: Set<JunctionId>) -> Map<JunctionId, List<Size>> {
+  claim every id, passes in result {
+    every links in passes { stretch.get(links) == id }
+  }
+
+  var found = Map<JunctionId, List<Size>>()
+  for links, id in stretch {
+    if wanted.has(id) { found.get_or_insert(id, []).push(links) }
+  }
+
+  found
+}
+
+// Whether a rider who got to the same junction from where they were last seen could rejoin where
+// this position left the route, so that there's no need to ask.
+fn is_covered(position: Position, rejoin_limits: Map<JunctionId, Size>) -> Bool {
+  rejoin_limits.get(position.junction) is some(limit) and position.links_followed <= limit
+}
+
+fn junctions_of(positions: [Position]) -> Set<JunctionId> {
+  Set.of(positions.map(position => position.junction))
 }

@@ -161,17 +161,18 @@ pub fn progress(ride: Ride) -> Text {
 
 pub fn which_position(ride: Ride, options: [Position]) -> Text {
   ahead = ride.ahead
+  to_go = ahead.metres_to_go()
   var text = ""
   for index, option in options {
-    rest = ahead.after(option.links_followed)
+    links = option.links_followed
     how: Text = if option.links_strayed == 0 {
       "on your route"
     } else {
-      "having left your route at {ahead.network.number_of(rest.start())}"
+      "having left your route at {ahead.network.number_of(ahead.junctions[links])}"
     }
 
     here = place(ahead.network, option.junction)
-    text.add("pick {index + 1}: {here}, {how} with {rest.metres()} m to go\n")
+    text.add("pick {index + 1}: {here}, {how} with {to_go[links]} m to go\n")
   }
 
   text + "CHOOSE Where are you?\n"

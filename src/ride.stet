@@ -8,7 +8,8 @@ import ./route { Route }
 const lookahead = 3
 
 // `ahead` starts where the rider was last seen. If that's off the confirmed route, its first
-// `links_back` links are the way back.
+// `links_back` links are the way back. Detours can make it millions of links long, so nothing
+// should go through all of it once for each option or way.
 pub type Ride {
   pub readonly ahead: Route,
   pub readonly links_back: Size = 0,
@@ -177,20 +178,30 @@ fn Ride.rejoined(self, from: JunctionId, links_strayed: Size) -> Ride? {
   }
 
   goals = @ahead.junctions[@links_back..=@rejoin_limit(links_strayed)]
-  ways = explore.ways_to_near_goals(@ahead.network, [from], :open_paths(@reports), goals)
+
+  // A way that has already met the route would be cutting across it, or riding it backward.
   on_route = Set.of(@ahead.junctions[@links_back..])
-  var best = @with_way_back(try ways.first())
-  for way in ways[1..] {
-    invariant best.on_route().size <= @on_route().size
-      and best.metres_left_out == @left_out_to(@ahead.junctions.size - best.on_route().size)
+  ways = explore.ways_to_near_goals(
+    @ahead.network,
+    [from],
+    :open_paths(@reports),
+    goals,
+    not_through: on_route,
+  )
+  @with_way_back(try ways.min_by(way => @metres_added_by(way)))
+}
 
-    // A way that has already met the route would be cutting across it, or riding it backward.
-    if way[..way.size - 1].any(id => on_route.has(id)) { continue }
-    other = @with_way_back(way)
-    if other.ahead.metres() < best.ahead.metres() { best = other }
-  }
+// A way back's own length, less that of the route that it leaves out.
+fn Ride.metres_added_by(self, way: [JunctionId]) -> Int {
+  way_back = Route.along(@ahead.network, way) else panic("only open paths were explored")
+  way_back.metres() - @ahead.links[@links_back..@links_to_meet(way_back)].sum()
+}
 
-  best
+// How many links along `ahead` a way back ends.
+fn Ride.links_to_meet(self, way_back: Route) -> Size {
+  @links_back
+    + (@ahead.junctions[@links_back..].find(way_back.finish())
+      else panic("the way ends on the route"))
 }
 
 fn Ride.with_way_back(self, way: [JunctionId]) -> Ride {
@@ -206,12 +217,11 @@ fn Ride.with_way_back(self, way: [JunctionId]) -> Ride {
 
   way_back =
     Route.avoiding(@ahead.network, @reports, way) else panic("only open paths were explored")
-  rest = @ahead.after(@links_back)
-  meeting = rest.junctions.find(way_back.finish()) else panic("the way ends on the route")
+  meeting = @links_to_meet(way_back)
   Ride {
-    ahead: way_back.followed_by(rest.after(meeting)),
+    ahead: way_back.followed_by(@ahead.after(meeting)),
     links_back: way_back.links.size,
-    metres_left_out: @metres_left_out + rest.links[..meeting].sum(),
+    metres_left_out: @metres_left_out + @ahead.links[@links_back..meeting].sum(),
     reports: @reports,
     confirmed: @confirmed,
     round_trip_metres: @round_trip_metres,
@@ -287,8 +297,14 @@ pub spec fn Ride.are_named(self, name: PathName, paths: [Crossing]) -> Bool {
 pub fn Ride.paths_named(self, name: PathName) -> List<Crossing> {
   claim @are_named(name, result)
 
-  var paths = List<Crossing>()
+  var paths = Set<Crossing>()
   for links in 0..@ahead.links.size {
+    invariant every earlier in 0..links {
+      if @is_named(name, earlier) {
+        any path in paths.keys() { @crosses_at(path, earlier) }
+      }
+    }
+
     (from, to) = (@ahead.junctions[links], @ahead.junctions[links + 1])
     signs = (@ahead.network.number_of(from), @ahead.network.number_of(to))
     is_named = match name {
@@ -296,12 +312,12 @@ pub fn Ride.paths_named(self, name: PathName) -> List<Crossing> {
       :between(a, b) => signs == (a, b) or signs == (b, a)
     }
 
-    if is_named and not paths.any(path => path.joins(from, to)) {
-      paths.push(Crossing { from, to })
+    if is_named and not paths.has(Crossing { from: to, to: from }) {
+      paths.add(Crossing { from, to })
     }
   }
 
-  paths
+  paths.keys()
 }
 
 // A report closes one more path, moves neither the rider nor their finish, and leaves out only the

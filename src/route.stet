@@ -57,6 +57,17 @@ pub fn Route.metres(self) -> Int {
   @links.sum(link => Int(link))
 }
 
+// How far each of its junctions is from the finish.
+pub fn Route.metres_to_go(self) -> List<Int> {
+  claim result.size == @junctions.size
+  claim every count, metres in result { metres == @links[count..].sum() }
+
+  var to_go = List.filled(@junctions.size, 0)
+  for i in reverse 0..@links.size { to_go[i] = @links[i] + to_go[i + 1] }
+
+  to_go
+}
+
 // The part that's left once `count` links have been ridden.
 pub fn Route.after(self, count: Size) -> Route {
   require count <= @links.size
