@@ -159,9 +159,9 @@ test "the server doesn't start on a bad network" {
 }
 
 // What the server says as it refuses to start on a network.
-fn complaint_about(network: Str) -> Text {
+fn complaint_about(network: [u8]) -> Text {
   var complaint = ""
-  scenarios.run(main, autostart: false, files: [("bad.txt", network.bytes)], () => {
+  scenarios.run(main, autostart: false, files: [("bad.txt", network)], () => {
     ended = run_command("--listen 127.0.0.1:8090 --network bad.txt")
     expect ended.exit_code == 1
     complaint = ended.stderr
@@ -180,6 +180,29 @@ test "the server doesn't start if a path is both open and closed" {
 test "the server doesn't start if two junctions would read alike" {
   complaint = complaint_about(two_junctions + "junction c 02 Molen\n")
   expect complaint.contains("line 4 of the network: ") and complaint.contains("line 3 ")
+}
+
+test "the server doesn't start if the last line has no line feed" {
+  whole = sample.text.utf8_lossy()
+  damaged: List<(List<u8>, Int)> = [
+    (concat([whole.cut_text("5400 closed").0, "54"]), 31),
+    (whole.trim_suffix("\n").bytes, 56),
+    (whole.replace("\n", "\r").into_bytes(), 1),
+    (concat([whole, "area Frysl", "â".bytes[..1]]), 57),
+  ]
+  (network, line_number) = damaged[each(0..4)]
+  complaint = complaint_about(network)
+  expect complaint.contains("line {line_number} of the network: ")
+  expect complaint.contains("may be cut short") and complaint.contains("line feed")
+}
+
+test "the server doesn't start without a junction" {
+  expect complaint_about(each("", "# Hello\narea A\n")).contains("no junction")
+}
+
+test "the server doesn't start on a file that isn't UTF-8" {
+  complaint = complaint_about(concat([two_junctions, "area Frysl", [0xe2], "n\n"]))
+  expect complaint.contains(`"bad.txt": it isn't UTF-8 text`)
 }
 
 test "the server doesn't start on a port that's taken" {
