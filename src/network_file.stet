@@ -71,6 +71,9 @@ type Draft {
   }
 
 pub fn parse(text: Str) -> Network {
+  // What's left of a line may still make sense, so a file is only loaded if its last line is whole.
+  claim if succeeds { text.ends_with("\n") and not result.junctions.is_empty() }
+
   // A route's links are all open paths, so this keeps every route off the closed ones.
   claim if succeeds {
     every path in result.paths {

@@ -1,4 +1,5 @@
 import random
+import ./sample
 
 const two_junctions = "area Het Gooi\njunction a 01 Oude Haven\njunction b 1 Brug\n"
 
@@ -42,6 +43,23 @@ test "a bad line is refused, with its number and the reason" {
 fn refusal(text: Str) -> BadLine? {
   _ = parse(text) catch bad_line { return bad_line }
   none
+}
+
+test "wherever a file is cut off, it's refused or says nothing that the whole one doesn't" {
+  text = sample.text.utf8_lossy().replace("\n", each("\n", "\r\n"))
+  whole = sample.load()
+  for size in 0..=text.size {
+    left = text.first_bytes(size)
+    should_load = left.ends_with("\n") and left.contains("\njunction ")
+    loaded = parse(left) catch _ {
+      expect not should_load
+      continue
+    }
+
+    expect loaded.junctions == whole.junctions.first_items(loaded.junctions.size)
+    expect loaded.paths == whole.paths.first_items(loaded.paths.size)
+    expect should_load
+  }
 }
 
 // ## Files that repeat themselves
