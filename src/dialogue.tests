@@ -139,7 +139,7 @@ test "naming the area saves the question" {
 }
 
 test "an area's name may have an accent, in either case" {
-  var rider = Dialogue(sample.parse("area Fryslân\njunction a 1 A\njunction b 2 B\npath a b 900"))
+  var rider = Dialogue(sample.parse("area Fryslân\njunction a 1 A\njunction b 2 B\npath a b 900\n"))
   expect rider.say("1 2 in {each("fryslân", "FRYSLÂN")}").starts_with("route 1 2\n")
 }
 
@@ -155,7 +155,7 @@ test "nothing is offered for a string that doesn't fit, or that a closure blocks
 
 test "a path may be given twice, and one of another length may be closed" {
   file = "area A\njunction a 1 Brug\njunction b 2 Molen\npath a b 500\n"
-  var rider = Dialogue(sample.parse(file + each("path b a 500", "path b a 450 closed")))
+  var rider = Dialogue(sample.parse(file + each("path b a 500\n", "path b a 450 closed\n")))
   expect rider.say("1 2").contains("\ndistance 500 m = 500\n")
 }
 
@@ -164,12 +164,12 @@ test "junctions with one number may differ in just their name, or just their are
     ("junction c 2 Molen Oost", "2 Molen Oost (A)"),
     ("area B\njunction c 02 Molen", "2 Molen (B)"),
   )
-  var rider = Dialogue(sample.parse("area A\njunction a 1 Brug\njunction b 2 Molen\n{lines}"))
+  var rider = Dialogue(sample.parse("area A\njunction a 1 Brug\njunction b 2 Molen\n{lines}\n"))
   expect rider.say("where 2") == "place 2 Molen (A)\nplace {printed}\nOK"
 }
 
 test "nothing fits an empty network" {
-  var rider = Dialogue(sample.parse(""))
+  var rider = Dialogue(Frozen.of(Network([], [])))
   expect rider.say("12 34").starts_with("ERR no_fit ")
 }
 
@@ -303,7 +303,7 @@ test "one number is too few, however often it's typed" {
 fn among_twins() -> Dialogue {
   west = "area West\njunction a 1 A\njunction b 2 B\npath a b 10\n"
   east = "area East\njunction c 2 C\njunction d 3 D\njunction e 4 E\npath c d 30\npath d e 40\n"
-  Dialogue(sample.parse("{west}{east}path b c 20\narea North\njunction f 2 F"))
+  Dialogue(sample.parse("{west}{east}path b c 20\narea North\njunction f 2 F\n"))
 }
 
 test "neighbors that share a number aren't taken for a repeat" {
@@ -352,7 +352,7 @@ test "a repeated report doesn't skip a ride there and back" {
 test "neighbors that share a number are passed one at a time" {
   var rider = Dialogue(
     sample.parse(
-      "area A\njunction a 1 A\njunction b 2 B\njunction c 2 C\npath a b 900\npath b c 50"
+      "area A\njunction a 1 A\njunction b 2 B\njunction c 2 C\npath a b 900\npath b c 50\n"
     )
   )
   for line in ["1 2 2", "yes"] { _ = rider.say(line) }
@@ -642,7 +642,8 @@ test "a path on a way back can be reported" {
 
 test "a report closes every path that directly joins its junctions" {
   junctions = "area A\njunction a 1 A\njunction b 2 B\njunction c 3 C\n"
-  var rider = Dialogue(sample.parse(junctions + "path a b 5\npath b a 6\npath a c 50\npath c b 50"))
+  var rider =
+    Dialogue(sample.parse(junctions + "path a b 5\npath b a 6\npath a c 50\npath c b 50\n"))
   for line in ["1 2", "yes"] { _ = rider.say(line) }
   expect rider.say("closed").ends_with("NEXT 3 2 (100 m to the finish)")
   expect rider.say("2 1").starts_with("route 2 3 1\n")
@@ -734,7 +735,7 @@ test "the rider is asked which path they mean, if two have those numbers" {
 
 test "a picked path that has no way round leaves the question open" {
   junctions = "area A\njunction a 1 A\njunction b 2 B\njunction c 1 C\njunction d 3 D\n"
-  var rider = Dialogue(sample.parse(junctions + "path a b 5\npath b c 5\npath c d 5\npath d b 5"))
+  var rider = Dialogue(sample.parse(junctions + "path a b 5\npath b c 5\npath c d 5\npath d b 5\n"))
   for line in ["1 2 1 3", "pick 1", "yes", "closed 1 2"] { _ = rider.say(line) }
   expect rider.say("pick 1").starts_with("closed 1 A (A) to 2 B (A)\nERR blocked ")
   expect rider.say("pick 2").starts_with("closed 2 B (A) to 1 C (A)\ndetour 2 3\n")

@@ -24,7 +24,7 @@ fn main() {
   }
 
   Options { listen: address, network: file } = cli.read<Options>("junctions")
-  network = Frozen.of(network_file.parse(io.read_text(file.path())))
+  network = Frozen.of(network_file.parse(read_network_text(file.path())))
   has_listened = listener.serve(
     address.host,
     address.port,
@@ -34,4 +34,14 @@ fn main() {
     talk.send_goodbye,
   )
   if not has_listened { tasks.quit(1) }
+}
+
+// A file that's cut off partway through a character is left to the parser, which can say so.
+fn read_network_text(path: Path) -> Text {
+  bytes = io.read(path)
+  if bytes.trim_partial_char().utf8() is none {
+    fail io.Error { path: "{path}", reason: :not_utf8 }
+  }
+
+  bytes.utf8_lossy()
 }

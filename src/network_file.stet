@@ -3,6 +3,7 @@ import unicode
 import ./network { CyclePath, Junction, JunctionId, Metres, Network, parse_number }
 
 pub type Problem =
+  | cut_short
   | unknown_line
   | unprintable
   | no_area
@@ -16,6 +17,8 @@ pub type Problem =
 
 fn Problem.message(self) -> Text {
   match self {
+    :cut_short => "it doesn't end in a line feed, so the file may be cut short; "
+      + "get a complete copy, or if nothing is missing, end every line with a line feed"
     :unknown_line =>
       "expected `area NAME`, `junction ID NUMBER NAME` or `path ID ID METRES [closed]`"
     :unprintable => "a name can't have a control character"
@@ -38,6 +41,12 @@ pub data BadLine { line_number: Int, problem: Problem }
 
 pub BadLine is Shown {
   fn text(self) -> LogLine { "line {@line_number} of the network: {@problem.message()}" }
+}
+
+pub data NoJunction {}
+
+pub NoJunction is Shown {
+  fn text(self) -> LogLine { "the network has no junction" }
 }
 
 // Lines with the same ends, in either order, and the same length are about the same path.
@@ -89,12 +98,20 @@ pub fn parse(text: Str) -> Network {
   }
 
   var draft = Draft {}
-  for index, line in text.trim_prefix("\u{feff}").lines() {
-    if line.is_blank() or line.trim_start().starts_with("#") { continue }
+  lines = text.trim_prefix("\u{feff}").lines()
+  for index, line in lines {
+    invariant index < lines.size or draft.junctions.is_empty() or text.ends_with("\n")
+
     line_number = index + 1
+    if line_number == lines.size and not text.ends_with("\n") {
+      fail BadLine { line_number, problem: :cut_short }
+    }
+
+    if line.is_blank() or line.trim_start().starts_with("#") { continue }
     draft.add_line(line, line_number) catch problem { fail BadLine { line_number, problem } }
   }
 
+  if draft.junctions.is_empty() { fail NoJunction {} }
   Network(draft.junctions, draft.paths)
 }
 

@@ -4,14 +4,14 @@ import ./sample
 const two_junctions = "area Het Gooi\njunction a 01 Oude Haven\njunction b 1 Brug\n"
 
 test "a file may have a byte-order mark, comments, blank lines and CR LF" {
-  parsed = parse("\u{feff}# Hello\r\n\r\n{two_junctions}path a b 5\r\n path b a 7 closed")
+  parsed = parse("\u{feff}# Hello\r\n\r\n{two_junctions}path a b 5\r\n path b a 7 closed\n")
   expect parsed.junctions[0] == Junction { number: 1, name: "Oude Haven", area: "Het Gooi" }
   expect parsed.numbered(1).size == 2
   expect parsed.paths.map(path => (Int(path.metres), path.is_open)) == [(5, true), (7, false)]
 }
 
 test "numbers and lengths may be at either end of their ranges" {
-  parsed = parse("area A\njunction a 0 A\njunction b 999 B\npath a b 1\npath a b 1000000")
+  parsed = parse("area A\njunction a 0 A\njunction b 999 B\npath a b 1\npath a b 1000000\n")
   expect parsed.junctions.map(junction => Int(junction.number)) == [0, 999]
   expect parsed.paths.map(path => Int(path.metres)) == [1, 1_000_000]
 }
@@ -34,14 +34,14 @@ test "a bad line is refused, with its number and the reason" {
     ("path a b 1000001", :bad_length),
     ("path a b 99999999999999999999", :bad_length),
   ] {
-    expect refusal(two_junctions + line) == BadLine { line_number: 4, problem }
+    expect refusal("{two_junctions}{line}\n") == BadLine { line_number: 4, problem }
   }
 
-  expect refusal("junction a 1 Dam") == BadLine { line_number: 1, problem: :no_area }
+  expect refusal("junction a 1 Dam\n") == BadLine { line_number: 1, problem: :no_area }
 }
 
 fn refusal(text: Str) -> BadLine? {
-  _ = parse(text) catch bad_line { return bad_line }
+  _ = parse(text) catch BadLine(bad_line) { return bad_line }
   none
 }
 
@@ -67,7 +67,7 @@ test "wherever a file is cut off, it's refused or says nothing that the whole on
 // `lines` follow the three of `two_junctions`. The file has to be refused at the first that clashes
 // with an earlier one, and accepted if none does. Returns whether it was accepted.
 fn expect_first_clash(lines: [Text], clash: fn(Size, Size) -> Bool) -> Bool {
-  found = refusal(two_junctions + lines.join("\n"))
+  found = refusal(two_junctions + lines.join("\n") + "\n")
   for later in 0..lines.size {
     for earlier in 0..later {
       if not clash(earlier, later) { continue }

@@ -18,7 +18,7 @@ test "there's no route over a gap or a closed path" {
 
 test "of several paths between two junctions, the shortest open one is taken" {
   parallel = sample.parse(
-    "area A\njunction a 1 A\njunction b 2 B\npath a b 30\npath a b 10 closed\npath b a 20"
+    "area A\njunction a 1 A\njunction b 2 B\npath a b 30\npath a b 10 closed\npath b a 20\n"
   )
   expect Route.along(parallel, [JunctionId(0), JunctionId(1)])?.metres() == 20
 }
