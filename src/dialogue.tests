@@ -143,6 +143,28 @@ test "an area's name may have an accent, in either case" {
   expect rider.say("1 2 in {each("fryslân", "FRYSLÂN")}").starts_with("route 1 2\n")
 }
 
+// A rider on the sample, with one area's name written differently in the file.
+fn with_area_written(area: Str, written: Str) -> Dialogue {
+  Dialogue(sample.parse(sample.text.utf8_lossy().replace("area {area}", "area {written}")))
+}
+
+test "a no-break space is an ordinary one, in the file and in what's typed" {
+  var rider = with_area_written("Kromme Rijn", "Kromme\u{a0}Rijn")
+  line = each("12 34 56 in Kromme Rijn", "12 34 56 in Kromme~Rijn", "12~34~56 in Kromme Rijn")
+  expect rider.say(line.replace("~", "\u{a0}")) == """
+    route 12 34 56
+    from 12 Utrecht (Kromme Rijn)
+    to 56 Bunnik (Kromme Rijn)
+    distance 6050 m = 2900 + 3150
+    CONFIRM Ride this route? Type yes or no.
+    """
+}
+
+test "an area can be named without its soft hyphen" {
+  var rider = with_area_written("Heuvelrug", "Heuvel\u{ad}rug")
+  expect rider.say("12 34 56 in Heuvelrug").contains("\nfrom 12 Doorn (Heuvel\u{ad}rug)\n")
+}
+
 test "nothing is offered for a string that doesn't fit, or that a closure blocks" {
   var rider = after([])
   expect rider.say("1 2 3").starts_with("ERR no_fit ")

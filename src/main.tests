@@ -182,6 +182,13 @@ test "the server doesn't start if two junctions would read alike" {
   expect complaint.contains("line 4 of the network: ") and complaint.contains("line 3 ")
 }
 
+test "nor if they differ only by a pasted space or an invisible character" {
+  name = each("De\u{a0}Molen", "De Molen\u{200b}", "De Molen \u{200b}", "De Mo\u{ad}len")
+  complaint =
+    complaint_about("area A\njunction a 1 X\njunction b 2 De Molen\njunction c 2 {name}\n")
+  expect complaint.contains("line 4 of the network: ") and complaint.contains("line 3 ")
+}
+
 test "the server doesn't start if the last line has no line feed" {
   whole = sample.text.utf8_lossy()
   damaged: List<(List<u8>, Int)> = [

@@ -81,6 +81,8 @@ fn expect_first_clash(lines: [Text], clash: fn(Size, Size) -> Bool) -> Bool {
   true
 }
 
+expect refusal("area A\njunction a 1 X\njunction b 2 De Molen\njunction c 2 DeMolen\n") is none
+
 test "a file is refused exactly when it has one path both open and closed" {
   var rng = random.new(10), accepted = 0
   for _ in 0..1000 {
