@@ -1,4 +1,5 @@
 import random
+import ./pasted
 import ./sample
 
 const two_junctions = "area Het Gooi\njunction a 01 Oude Haven\njunction b 1 Brug\n"
@@ -8,6 +9,16 @@ test "a file may have a byte-order mark, comments, blank lines and CR LF" {
   expect parsed.junctions[0] == Junction { number: 1, name: "Oude Haven", area: "Het Gooi" }
   expect parsed.numbered(1).size == 2
   expect parsed.paths.map(path => (Int(path.metres), path.is_open)) == [(5, true), (7, false)]
+}
+
+test "a file means the same whatever kinds of space it has" {
+  indented = sample.text.utf8_lossy().replace("\n#", "\n #").replace("\n", " \n")
+  plain = sample.load()
+  var rng = random.new(15)
+  for _ in 0..20 {
+    parsed = parse(pasted.with_any_spaces(edit rng, indented))
+    expect parsed.junctions == plain.junctions and parsed.paths == plain.paths
+  }
 }
 
 test "numbers and lengths may be at either end of their ranges" {
@@ -23,6 +34,11 @@ test "a bad line is refused, with its number and the reason" {
     ("junction c 3", :unknown_line),
     ("path a b 5 clsoed", :unknown_line),
     ("junction c 3 \u{1b}[2J", :unprintable),
+    ("junction c 3 De\u{b}Dam", :unprintable),
+    ("junction c 3 De\u{85}Dam", :unprintable),
+    ("junction c 3 De\u{2028}Dam", :unprintable),
+    ("junction c 3 Dam \u{202e}", :unprintable),
+    ("area Gooi\u{2066}", :unprintable),
     ("junction c 1000 Dam", :bad_number),
     ("junction c -1 Dam", :bad_number),
     ("junction a 3 Dam", :repeated_id),
@@ -119,12 +135,20 @@ test "a file is refused exactly when two of its junctions would read alike" {
   ]
   areas = ["A", "B", "A) (B"]
 
+  is_pasted = each(false, true)
   var rng = random.new(11), accepted = 0
   for _ in 0..2000 {
     var lines = List<Text>(), seen = List<Text?>()
     for id in 0..rng.below(10) {
       (number, name, area) = (numbers[rng.below(3)], names[rng.below(6)], areas[rng.below(3)])
-      lines.append(["area {area}", "junction {id} {number.0} {name.0}"])
+      written: List<(Text, Str)> = [("area", area), ("junction {id} {number.0}", name.0)]
+      for (start, words) in written {
+        line = "{start} {pasted.with_invisibles(edit rng, words)}"
+        lines.push(
+          if is_pasted { pasted.with_any_spaces(edit rng, line) } else { "{start} {words}" }
+        )
+      }
+
       seen.append([none, "{number.1} {name.1} ({area})"])
     }
 

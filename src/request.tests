@@ -1,3 +1,6 @@
+import random
+import ./pasted
+
 test "numbers may be separated as people scribble them" {
   line = each("12 8 56", " 12,08, 56 ", "12-8-56", "12 -> 8 > 56", "12\t8 - 56,")
   expect parse(line) == :plan(Scribble { numbers: [12, 8, 56] })
@@ -21,6 +24,19 @@ expect parse("closed 1000") fails :unknown
 expect parse("closed 34-56") fails :unknown
 expect parse("closed 34 56 x") fails :unknown
 expect parse("closed x 56") fails :bad_number
+
+test "a line means the same with any kinds of space, and anything invisible in its area" {
+  var rng = random.new(16)
+  for _ in 0..200 {
+    for line in [" 34 ", "12 - 8, 56", "pick 2", "at 8", "closed 8 12", " yes "] {
+      expect parse(pasted.with_any_spaces(edit rng, line)) == parse(line)
+    }
+
+    line = "12 8 in {pasted.with_invisibles(edit rng, "Noard Frysla\u{302}n")}"
+    expect parse(pasted.with_any_spaces(edit rng, line)) == parse("12 8 in Noard Fryslân")
+    expect parse(line) != parse("12 8 in NoardFryslân")
+  }
+}
 
 test "no line makes the parser panic" (line: List<u8>) {
   _ = parse(line) catch _ { return }
