@@ -17,6 +17,7 @@
 11. A report or a trim never changes where I am or where my ride ends, and I'm told of every junction that it leaves out.
 12. Nothing that I report changes another rider's answers.
 13. Being out of reach between requests ends my ride no sooner than silence would.
+14. Two junctions whose names and areas differ only in their kinds of space, or in invisible characters, never load with the same number.
 
 ## Other rules
 - A string gets one repair for every three numbers, rounded down, or one more if all its repairs are skips. Copies of a number in a row count as one number here, and dropping a copy isn't one of those repairs.
@@ -43,5 +44,7 @@
 - Each `undo` takes back one more of the last ten signs and reports, and a `yes` leaves none to take back. Taking back a report reopens what it closed. A sign or report that needed a `pick` counts once. One that changes nothing doesn't count: a repeat that leaves the rider where they were, a refused one, or one whose question was dropped.
 - Signs, reports and `undo` are refused while a question is open. A new string replaces the question, and a refused line leaves it open.
 - Junctions read alike if all that's printed for them is the same, however the file writes it. So leading zeros, runs of spaces, and whether an accented letter is one character or two don't tell them apart, but capitals do.
+- The invisible characters are those that Unicode calls default ignorable. They're still printed, and still count outside names and areas, as in an id, a number or a command.
+- A file is refused at its first bad line. A last line with no line feed is said to be cut short whatever else is wrong with it, even if it stops partway through a character.
 - A connection that begins as a browser's does, with HTTP, TLS or STUN, is closed, so that a web page can't send commands.
 - A rider's bad line never closes the connection. Silence does, after 6 hours on a ride and 15 minutes otherwise, or 2 minutes partway through a line.

@@ -92,6 +92,8 @@ A last line that doesn't end in a line feed is a bad line, even if it's a commen
 
 Two `path` lines with the same ends, in either order, and the same length are the same path, and have to agree on whether it's closed. So to close a path, add `closed` to its own line. No two junctions may be printed with the same number, name and area. In both cases the later line is the bad one, and the message names the earlier.
 
+Every Unicode space separator, such as a no-break space, counts as an ordinary space, in the file and in what a rider types. Invisible characters, such as zero-width spaces, joiners and soft hyphens, don't count when names or areas are compared. A name can't have a control character, a line separator or a mark that changes the direction of text. **Look-alike letters aren't caught,** such as a Cyrillic о for a Latin o.
+
 With 10,000 junctions, a usual string takes a millisecond or two to fit, and the longest about 20 to 50 ms.
 
 ## Limits
@@ -113,7 +115,7 @@ A *fit* is a way through the network that matches your numbers, with any repairs
 - **Distance.** The total in an offer or in `NEXT` is exactly the sum of that route's links. That `NEXT` is about your current ride is only tested.
 - **Ties.** If the search finds several fits, you're asked, and each is an option. A fit is offered only if you picked it or the search found no other. Picking an option without `...` offers it, unless it's found to be blocked. That the search finds every tie, and where an option with `...` leads, are only tested.
 - **Files.** A text is only loaded if it ends in a line feed and has a junction.
-- **Names.** No two junctions have the same number, name and area, character for character. Catching an accent that's written in two ways, accepting a good file, and which lines a refusal names, are only tested. Names that differ only by a no-break or invisible space aren't caught.
+- **Names.** No two junctions have the same number, name and area, character for character, either as they're printed or once their invisible characters are taken out. Taking those out, making every space an ordinary one, catching an accent that's written in two ways, accepting a good file, and which lines a refusal names, are only tested.
 - **Changes.** If a fit covers your whole string, undoing its repairs gives back your numbers, with every copy. An offer is a fit plus its detours, and keeps all of the fit's repairs. That it covers your whole string, with the fewest repairs, is only tested.
 - **Repeats.** Nothing is filled in between two copies of a number. They're only taken for two junctions if both show that number, so at such neighbors three copies can still ride out and back. A line that's read as a string never moves you. That `34 34` is read as a string and gets `bad_count`, and that a string with repeats gets the shorter one's answer, are only tested.
 - **Detours.** In an offer or after a report, each crossing of a closed path gets its own detour, and nothing else changes. The route starts and ends where it did. Every junction that it loses is listed as bypassed, and a round trip loses none. That a detour is found whenever there is one, that it starts as the shortest way, how far it's trimmed, and where a way back then rejoins, are only tested.
@@ -133,4 +135,4 @@ Three slow models are compared with the code, in small generated networks:
 - One tries every way, to check where a sign places a rider, and which way back they get, on round trips too. No two ways in its networks are equally long, since no rule chooses between those.
 - One holds whole conversations, to check the replies word for word, that a detour starts as the shortest and how it's trimmed, when a route is blocked, and what `closed`, `no` and `undo` do.
 
-Generated strings with repeats are compared with the shorter ones. Generated files test which repeated paths and junctions are refused, and the sample is tried cut off at every byte. Examples test the rest of reading the file, the commands, the line limit and each timeout, shutdown, and many riders at once, some of them reporting closures. On 10,000 junctions, a script checks that an oddly filled line costs no more than twice the longest string, and that riding doesn't wait for other people's fits. Another times drawn signs, picks and reports on rides of two million links.
+Generated strings with repeats are compared with the shorter ones. Generated files test which repeated paths and junctions are refused, and the sample is tried cut off at every byte. Files and lines are drawn with every kind of space, and with invisible characters. Examples test the rest of reading the file, the commands, the line limit and each timeout, shutdown, and many riders at once, some of them reporting closures. On 10,000 junctions, a script checks that an oddly filled line costs no more than twice the longest string, and that riding doesn't wait for other people's fits. Another times drawn signs, picks and reports on rides of two million links.

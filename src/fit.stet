@@ -4,6 +4,7 @@
 // lose to some place that they've never been.
 import unicode
 import ./network { Junction, JunctionId, Network, Number }
+import ./spelling { without_invisibles }
 
 pub const max_numbers = 200
 
@@ -13,14 +14,16 @@ pub type Numbers = List<Number> where 2 <= it.size <= max_numbers
 // once, and not for each junction.
 pub type AreaName { pub readonly key: Text }
 
-pub fn AreaName.new(typed: Str) -> AreaName { AreaName { key: unicode.name_key(typed) } }
+pub fn AreaName.new(name: Str) -> AreaName {
+  AreaName { key: unicode.name_key(without_invisibles(name)) }
+}
 
 // What a rider typed, with the area that the route starts in if they gave one.
 pub data Scribble { numbers: Numbers, area: AreaName? = none }
 
 pub fn Scribble.may_start_at(self, junction: Junction) -> Bool {
   area = @area else return true
-  unicode.name_key(junction.area) == area.key
+  AreaName(junction.area) == area
 }
 
 // Whether the number at this index is a copy of the one before it.

@@ -1,6 +1,7 @@
 // Reads a network from the text that README.md describes.
 import unicode
 import ./network { CyclePath, Junction, JunctionId, Metres, Network, parse_number }
+import ./spelling { with_plain_spaces, without_invisibles }
 
 pub type Problem =
   | cut_short
@@ -59,7 +60,14 @@ fn path_key(path: CyclePath) -> PathKey {
 data PathLine { line_number: Int, is_open: Bool }
 
 // An accented letter looks the same whether it's written as one character or two.
-fn junction_key(junction: Junction) -> Text { unicode.nfc(junction.label()) }
+fn label_key(junction: Junction) -> Text { unicode.nfc(without_invisibles(junction.label())) }
+
+// An invisible word at either end of an area leaves a space inside the label's brackets, so
+// junctions are compared by their parts too.
+fn parts_key(junction: Junction) -> Text {
+  (name, area) = (without_invisibles(junction.name), without_invisibles(junction.area))
+  label_key(Junction { number: junction.number, name, area })
+}
 
 // What the lines so far have said.
 type Draft {
@@ -70,9 +78,14 @@ type Draft {
   junction_lines: Map<Text, Int> = Map(),
   first_path_lines: Map<PathKey, PathLine> = Map(),
 }
-  claim every junction in @junctions { @junction_lines.has(junction_key(junction)) }
+  claim every junction in @junctions { @junction_lines.has(label_key(junction)) }
+  claim every junction in @junctions { @junction_lines.has(parts_key(junction)) }
   claim every later, junction in @junctions {
     every earlier in 0..later { @junctions[earlier].label() != junction.label() }
+  }
+
+  claim every later, junction in @junctions {
+    every earlier in 0..later { parts_key(@junctions[earlier]) != parts_key(junction) }
   }
 
   claim every path in @paths {
@@ -97,9 +110,16 @@ pub fn parse(text: Str) -> Network {
     }
   }
 
+  // Nor do two differ only in what's invisible.
+  claim if succeeds {
+    every later, junction in result.junctions {
+      every earlier in 0..later { parts_key(result.junctions[earlier]) != parts_key(junction) }
+    }
+  }
+
   var draft = Draft {}
   lines = text.trim_prefix("\u{feff}").lines()
-  for index, line in lines {
+  for index, written in lines {
     invariant index < lines.size or draft.junctions.is_empty() or text.ends_with("\n")
 
     line_number = index + 1
@@ -107,6 +127,7 @@ pub fn parse(text: Str) -> Network {
       fail BadLine { line_number, problem: :cut_short }
     }
 
+    line = with_plain_spaces(written)
     if line.is_blank() or line.trim_start().starts_with("#") { continue }
     draft.add_line(line, line_number) catch problem { fail BadLine { line_number, problem } }
   }
@@ -139,9 +160,11 @@ fn Draft.add_junction(edit self, id: Str, number_word: Str, name: Str, line_numb
   number = parse_number(number_word) else fail Problem.bad_number
   if @ids.has(id) { fail Problem.repeated_id }
   junction = Junction { number, name, area }
-  key = junction_key(junction)
-  if @junction_lines.get(key) is some(earlier_line) { fail Problem.reads_alike(earlier_line) }
-  @junction_lines[key] = line_number
+  (by_label, by_parts) = (label_key(junction), parts_key(junction))
+  alike = @junction_lines.get(by_label) else @junction_lines.get(by_parts)
+  if alike is some(earlier_line) { fail Problem.reads_alike(earlier_line) }
+  @junction_lines[by_label] = line_number
+  @junction_lines[by_parts] = line_number
   @ids[id] = JunctionId(@junctions.size)
   @junctions.push(junction)
 }

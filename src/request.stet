@@ -3,6 +3,7 @@ import ./fit { AreaName, Numbers, Scribble }
 import ./network { Number, parse_number }
 import ./refusal { Refusal }
 import ./ride { PathName }
+import ./spelling { with_plain_spaces }
 
 const separators = ascii_set(",->")
 
@@ -20,7 +21,7 @@ pub type Request =
   | quit
 
 pub fn parse(line: [u8]) -> Request {
-  text = (line.utf8() else fail Refusal.unknown).lower_ascii()
+  text = with_plain_spaces(line.utf8() else fail Refusal.unknown).lower_ascii()
   words = text.words().list()
   match words {
     [word] if parse_number(word) is some(number) => :sign(number)
