@@ -1,8 +1,5 @@
 # Notes
 
-## Open questions
-- **Should `1 2 2` count the 2 once where two neighboring junctions both show 2?** The ticket on repeats doesn't mention such neighbors. Counting it once would change numbers that are right as typed, against rule 4, and end the ride a junction early. So there the second 2 is the second junction, `2 2` is a route, and `2 2 2` rides to the neighbor and back.
-
 ## Rules that must always hold
 1. I'm never sent between two junctions that no open path joins, on my route or on a way back to it.
 2. The distance that I'm told is exactly the sum of the links that I'll ride.

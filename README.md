@@ -48,7 +48,7 @@ Connect with any line client, such as `nc 127.0.0.1 7000`. Here `>` marks what t
 | `where 12` | List the junctions that have a number |
 | `help`, `quit` | List the commands, or leave |
 
-A request is one line of UTF-8, of up to 2,048 bytes. A reply ends with the one line that begins in capitals: `HELLO`, `CHOOSE`, `CONFIRM`, `NEXT`, `ARRIVED`, `OK`, `BYE`, or `ERR` with a code and a sentence. There's no sign-in, and a ride lasts as long as its connection. NOTES.md has the finer rules.
+A request is one line of UTF-8, of up to 2,048 bytes. A reply ends with the one line that begins in capitals: `HELLO`, `CHOOSE`, `CONFIRM`, `NEXT`, `ARRIVED`, `OK`, `BYE`, or `ERR` with a code and a sentence. A refused string leaves the earlier offer open, so a `yes` after it confirms that one. There's no sign-in, and a ride lasts as long as its connection. NOTES.md has the finer rules.
 
 ## What ends a ride
 Being out of reach between requests counts as silence, which a ride is allowed for six hours. A reply that you missed meanwhile may take two minutes to follow. This rests on Linux's TCP user timeout, and hasn't been tried on other systems. Apart from `quit` or confirming another route, these can still end a ride:
@@ -60,7 +60,7 @@ Being out of reach between requests counts as silence, which a ride is allowed f
 ## Repeated numbers
 A junction that you type twice or more in a row counts once, and so does a mistyped number. So `12 34 34 56 78` is fitted as `12 34 56 78`, and the offer has the line `repair you repeated 34` for each extra copy. Every copy counts toward the limit of 200, and two numbers have to be left. To ride out and back, type the junction where you turn, as in `56 78 56`.
 
-**Two neighboring junctions that share a number aren't a repeat.** If your string fits at least as well by riding from one to the other, both copies are kept. The sample has no such neighbors.
+**Two neighboring junctions that share a number aren't a repeat.** If your string fits at least as well by riding from one to the other, both copies are kept, even if that's a ride out and back, or in another area. The sample has no such neighbors.
 
 ## Closed paths
 A report needs no `yes`, and doesn't move you. Here the rider has just confirmed `12 34 56 78 90`.
@@ -75,6 +75,8 @@ A report needs no `yes`, and doesn't move you. Here the rider has just confirmed
 **The reply starts from your last reported sign,** and so does the path that a bare `closed` means. If you've ridden on since, report the sign where you are first. If two paths ahead have your numbers, you're asked which.
 
 Each time that your ride would cross the path, it gets a detour, as an offer does. That's the shortest open way between the path's ends, trimmed where it doubles back on the links just before and after it. A `bypass` line names each junction that this leaves out. Nothing else is shortened, so **a detour needn't be the shortest way to your finish.** A round trip's detours are never trimmed. If there's no way round, the report is refused and nothing changes.
+
+A closed path isn't mentioned if an open one joins the same junctions, and a report closes both.
 
 Up to ten reports may stand. They last as long as your connection, and all your offers, detours and ways back avoid them. They never affect another rider. `undo` reopens a path if its report is among your last ten signs and reports since `yes`. To be rid of an older one, connect again.
 
@@ -99,6 +101,7 @@ With 10,000 junctions, a usual string takes a millisecond or two to fit, and the
 ## Limits
 - **An expected number is always believed.** A sign that's the last one reported, or one of the next three, gets no question, on a round trip too. So a rider at another junction with that number is misplaced. On the sample's `12 35 57 79 12`, one who reports nothing until Doorn is told that they're still in Utrecht.
 - **A lost rider picks only among the near junctions** with that number, and theirs may not be one. They're taken to have left the route where they were last seen or where it's nearest, so between the arms of a horseshoe they may be sent back to the one that they've ridden.
+- **A way back or a detour may pass your finish** and go on.
 - **The network is read once,** at the start. A new closure for all riders takes a restart, which ends every ride.
 - **Detours have no limit on their length,** and other riders wait while a sign or a report is answered. That's usually a millisecond or two, but up to about a quarter of a second for a ride that detours have made two million links long, even if a sign then has 20,000 options.
 
