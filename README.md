@@ -51,7 +51,9 @@ Connect with any line client, such as `nc 127.0.0.1 7000`. Here `>` marks what t
 A request is one line of UTF-8, of up to 2,048 bytes. A reply ends with the one line that begins in capitals: `HELLO`, `CHOOSE`, `CONFIRM`, `NEXT`, `ARRIVED`, `OK`, `BYE`, or `ERR` with a code and a sentence. A refused string leaves the earlier offer open, so a `yes` after it confirms that one. There's no sign-in, and a ride lasts as long as its connection. NOTES.md has the finer rules.
 
 ## What ends a ride
-Being out of reach between requests counts as silence, which a ride is allowed for six hours. A reply that you missed meanwhile may take two minutes to follow. This rests on Linux's TCP user timeout, and hasn't been tried on other systems. Apart from `quit` or confirming another route, these can still end a ride:
+Being out of reach between requests counts as silence, which a ride is allowed for six hours. That rests on Linux's TCP user timeout, and hasn't been tried on other systems. A reply that you missed may take two minutes to arrive once your signal is back.
+
+Apart from `quit` or confirming another route, these can still end a ride:
 - Six hours of silence, or two minutes of it partway through a line. Before your first `yes`, and once you've arrived, the six hours are 15 minutes.
 - Taking none of a very long reply for a minute, as when you lose your signal partway through it.
 - Your phone or its network dropping the connection, or giving you a new address, as a switch from Wi-Fi does.
@@ -127,7 +129,7 @@ A *fit* is a way through the network that matches your numbers, with any repairs
 - **Signs.** After a sign, your ride goes on from a junction that shows that number: the one that you picked, if you were asked. If you kept to the route, you're put where you are or that's among your options, unless the number is the last one reported or one of the next three. Which junction those numbers mean, and where you are and left the route if you strayed, are only tested.
 - **Ways back.** A way back rejoins your route where you're taken to have left it, or at most three junctions past where you'd have been by now. You then follow the route to its end, with any detours. The stretch that a way back leaves out never visits a junction twice. On a round trip, those stretches add up to at most half of the confirmed distance, until you're taken to have reached the route at or past where you were to rejoin. A report doesn't change that total. Finding a way back whenever there is one, and asking before an unexpected sign skips more than that half, are only tested.
 - **Undo.** Each `undo` restores your ride and reports exactly as they were before the latest sign or report that changed them. It goes back up to ten times, never past a `yes`, and is refused when nothing is left. That a repeated sign changes nothing is only tested.
-- **Lost signal.** Before any request is read, the system has been asked to wait for an unreachable phone for longer than you may then be silent. If it refuses, that's logged. That it really waits is only tested, by slow/out_of_reach.py, which takes minutes and so isn't among the usual tests.
+- **Lost signal.** Before any request is read, the system has been asked to wait for an unreachable phone for longer than you may then be silent. That it agrees, and really waits, is only tested, by slow/out_of_reach.py, which takes minutes and so isn't among the usual tests.
 
 ## What's checked at run time
 The searches for shortest ways aren't proved, so the rules on open paths, reports, detours and ways back rest on checks. On every call, each way is checked to begin and end where it should, and each route to follow open paths that its rider hasn't reported. The proof is that no answer can skip those checks.
