@@ -42,6 +42,8 @@ class Phone:
         return text
 
     def lose_signal(self):
+        # Otherwise the phone itself gives up on an unacknowledged request after 15 minutes.
+        self.socket.setsockopt(socket.IPPROTO_TCP, socket.TCP_USER_TIMEOUT, 24 * 3600 * 1000)
         program = struct.pack("HP", 1, ctypes.addressof(DROP_EVERY_PACKET))
         self.socket.setsockopt(socket.SOL_SOCKET, SO_ATTACH_FILTER, program)
 
