@@ -76,9 +76,9 @@ A report needs no `yes`, and doesn't move you. Here the rider has just confirmed
 
 **The reply starts from your last reported sign,** and so does the path that a bare `closed` means. If you've ridden on since, report the sign where you are first. If two paths ahead have your numbers, you're asked which.
 
-Each time that your ride would cross the path, it gets a detour, as an offer does. That's the shortest open way between the path's ends, trimmed where it doubles back on the links just before and after it. A `bypass` line names each junction that this leaves out. Nothing else is shortened, so **a detour needn't be the shortest way to your finish.** A round trip's detours are never trimmed. If there's no way round, the report is refused and nothing changes.
+Each time that your ride would cross the path, it gets a detour, as an offer does. That's the shortest open way between the path's ends, trimmed where it doubles back on the links just before and after it. A `bypass` line names each junction that this leaves out. Nothing else is shortened, so **a detour needn't be the shortest way to your finish.** Detours are never trimmed on a round trip, which is a route that ends at the very junction where it began. If there's no way round, the report is refused and nothing changes.
 
-A closed path isn't mentioned if an open one joins the same junctions, and a report closes both.
+A closed path isn't mentioned if an open one joins the same junctions, and a report closes both, in both directions.
 
 Up to ten reports may stand. They last as long as your connection, and all your offers, detours and ways back avoid them. They never affect another rider. `undo` reopens a path if its report is among your last ten signs and reports since `yes`. To be rid of an older one, connect again.
 
