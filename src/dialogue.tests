@@ -352,6 +352,27 @@ test "a number twice is only a route if it can start at such neighbors" {
   expect rider.say(each("2 2 in North", "3 3")).starts_with("ERR bad_count ")
 }
 
+test "neighbors that share a number take a string from another area, unless that area is named" {
+  junctions = List.filled_by(5, i => "junction t{i} {[12, 34, 34, 56, 78][i]} T{i}\n").join("")
+  paths = List.filled_by(4, i => "path t{i} t{i + 1} 1000\n").join("")
+  var rider = Dialogue(sample.parse("{sample.text.utf8_lossy()}area Texel\n{junctions}{paths}"))
+  expect rider.say("12 34 34 56 78") == """
+    route 12 34 34 56 78
+    from 12 T0 (Texel)
+    to 78 T4 (Texel)
+    distance 4000 m = 1000 + 1000 + 1000 + 1000
+    CONFIRM Ride this route? Type yes or no.
+    """
+  expect rider.say("12 34 34 56 78 in Kromme Rijn") == """
+    route 12 34 56 78
+    from 12 Utrecht (Kromme Rijn)
+    to 78 Odijk (Kromme Rijn)
+    repair you repeated 34
+    distance 8650 m = 2900 + 3150 + 2600
+    CONFIRM Ride this route? Type yes or no.
+    """
+}
+
 // ## Riding
 
 test "a rider is given three numbers at a time, and needn't report them all" {
@@ -392,6 +413,21 @@ test "planning another route leaves the ride alone until that's confirmed" {
   expect rider.say("56").starts_with("ERR answer_first ")
   expect rider.say("next").ends_with("NEXT 56 78 (5750 m to the finish)")
   expect rider.say("yes").ends_with("NEXT 12 34 (11200 m to the finish)")
+}
+
+test "a blank line, a missing area or an invisible character is refused, and moves nobody" {
+  var rider = after(["12 34 56 78", "yes"])
+  for (line, code) in [
+    ("", "unknown"),
+    ("   ", "unknown"),
+    ("12 34 56 in", "no_area"),
+    ("3\u{200b}4", "bad_number"),
+    ("y\u{200b}es", "unknown"),
+  ] {
+    expect rider.say(line).starts_with("ERR {code} ")
+  }
+
+  expect rider.say("next") == "at 12 Utrecht (Kromme Rijn)\nNEXT 34 56 78 (8650 m to the finish)"
 }
 
 // ## Getting lost
@@ -495,6 +531,18 @@ test "so can one who took a wrong turn on the way out" {
   expect rider.say("pick 2").ends_with("NEXT 78 90 78 (18750 m to the finish)")
 }
 
+test "a way back may pass the finish" {
+  var rider = after(["12 34 56 45 21 64", "yes", "79", "78"])
+  expect rider.say("90") == """
+    at 90 Werkhoven (Kromme Rijn)
+    back 90 64 21, to rejoin your route at 21 Cothen (Kromme Rijn)
+    NEXT 64 21 64 (15600 m to the finish)
+    """
+  expect rider.say("64").ends_with("\nNEXT 21 64 (12200 m to the finish)")
+  expect rider.say("21").starts_with("at 21 Cothen ")
+  expect rider.say("64") == "at 64 't Goy (Kromme Rijn)\nARRIVED"
+}
+
 test "a sign that can't be placed, or has no way back, leaves the ride as it was" {
   var rider = after(["64 21 45", "yes"])
   before = rider.say("next")
@@ -533,6 +581,12 @@ test "a sign counts once if it needed a pick, and not at all if its question was
   var rider = after(["35 56 57 79", "yes", "56", "77", "no", "77", "pick 2"])
   expect rider.say("undo").starts_with("at 56 Bunnik ")
   expect rider.say("undo").starts_with("at 35 De Uithof ")
+  expect rider.say("undo").starts_with("ERR nothing_to_undo ")
+}
+
+test "a sign that both the start and the finish show moves nobody, and leaves nothing to undo" {
+  var rider = after(["12 35 57 79 12", "yes"])
+  expect rider.say("12") == "at 12 Utrecht (Kromme Rijn)\nNEXT 35 57 79 (18200 m to the finish)"
   expect rider.say("undo").starts_with("ERR nothing_to_undo ")
 }
 
@@ -669,6 +723,36 @@ test "a report closes every path that directly joins its junctions" {
   for line in ["1 2", "yes"] { _ = rider.say(line) }
   expect rider.say("closed").ends_with("NEXT 3 2 (100 m to the finish)")
   expect rider.say("2 1").starts_with("route 2 3 1\n")
+}
+
+test "a bridge beside a closed ferry is taken without a word, and a report closes it too" {
+  var rider = Dialogue(sample.parse(sample.text.utf8_lossy() + "path wijk rijswijk 12000\n"))
+  expect rider.say("21 45 46") == """
+    route 21 45 46
+    from 21 Cothen (Kromme Rijn)
+    to 46 Rijswijk (Kromme Rijn)
+    distance 15700 m = 3700 + 12000
+    CONFIRM Ride this route? Type yes or no.
+    """
+
+  for line in ["yes", "45"] { expect rider.say(line).starts_with("at ") }
+  expect rider.say("closed") == """
+    closed 45 Wijk bij Duurstede (Kromme Rijn) to 46 Rijswijk (Kromme Rijn)
+    ERR blocked That path is closed, and there's no way round it.
+    """
+  expect rider.say("next").ends_with("\nNEXT 46 (12000 m to the finish)")
+}
+
+test "a detour may pass the finish" {
+  var rider = after(["12 35 57 56", "yes"])
+  expect rider.say("closed") == """
+    closed 12 Utrecht (Kromme Rijn) to 35 De Uithof (Kromme Rijn)
+    detour 12 34 56 35
+    at 12 Utrecht (Kromme Rijn)
+    NEXT 34 56 35 (17700 m to the finish)
+    """
+  expect rider.say("34").starts_with("at 34 Amelisweerd ")
+  expect rider.say("56") == "at 56 Bunnik (Kromme Rijn)\nNEXT 35 57 56 (11650 m to the finish)"
 }
 
 test "a rider who has arrived has no path to report" {

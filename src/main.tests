@@ -5,11 +5,13 @@ import ./sample
 
 with scenarios
 
-fn with_server(scenario: fn()) {
+fn with_server(scenario: fn()) { with_server_on(sample.text, scenario) }
+
+fn with_server_on(network: [u8], scenario: fn()) {
   scenarios.run(
     main,
     settings: ["--listen", "127.0.0.1:8090", "--network", "network.txt"],
-    files: [("network.txt", sample.text)],
+    files: [("network.txt", network)],
     scenario,
   )
 }
@@ -171,6 +173,7 @@ fn complaint_about(network: [u8]) -> Text {
 }
 
 const two_junctions = "area A\njunction a 1 Brug\njunction b 2 Molen\n"
+const with_de_molen = "area A\njunction a 1 X\njunction b 2 De Molen\n"
 
 test "the server doesn't start if a path is both open and closed" {
   complaint = complaint_about(two_junctions + "path a b 500\npath b a 500 closed\n")
@@ -184,9 +187,21 @@ test "the server doesn't start if two junctions would read alike" {
 
 test "nor if they differ only by a pasted space or an invisible character" {
   name = each("De\u{a0}Molen", "De Molen\u{200b}", "De Molen \u{200b}", "De Mo\u{ad}len")
-  complaint =
-    complaint_about("area A\njunction a 1 X\njunction b 2 De Molen\njunction c 2 {name}\n")
+  complaint = complaint_about(with_de_molen + "junction c 2 {name}\n")
   expect complaint.contains("line 4 of the network: ") and complaint.contains("line 3 ")
+}
+
+test "the server doesn't start if a path's id has an invisible character that its junction's lacks" {
+  complaint = complaint_about(with_de_molen + "path a b\u{200b} 5\n")
+  expect complaint.contains("line 4 of the network: ")
+  expect complaint.contains("no junction above this line has that id")
+}
+
+test "the server starts if two junctions differ only by a look-alike letter" {
+  with_server_on(with_de_molen + "junction c 2 De M\u{43e}len\n", () => {
+    connect("ann")
+    expect say("ann", "where 2") == "place 2 De Molen (A)\nplace 2 De M\u{43e}len (A)\nOK"
+  })
 }
 
 test "the server doesn't start if the last line has no line feed" {
