@@ -1,6 +1,7 @@
 import random
 import ./dialogue_model { Model }
 import ./sample
+import ./sketch { Area }
 import ./small_world
 
 fn Dialogue.say(edit self, line: Str) -> Text {
@@ -111,11 +112,9 @@ test "a tie of three is asked about, and any of them can be picked" {
 }
 
 test "a tie among as many places as there are in the country lists them all" {
-  areas = List.filled_by(100, i => {
-    "area A{i}\njunction a{i} 1 Dam\njunction b{i} 2 Brug\npath a{i} b{i} {500 + i}\n"
-  })
-
-  var rider = Dialogue(sample.parse(areas.join("")))
+  areas = List.filled_by(100, i => Area { name: "A{i}", junctions: "1Dam#{i} 2Brug#{i}" })
+  paths = List.filled_by(100, i => "1Dam#{i} 2Brug#{i} {500 + i}")
+  var rider = Dialogue(sketch.of_areas(areas, paths))
   options = List.filled_by(100, i => "pick {i + 1}: 1 2, from 1 Dam (A{i})\n")
   expect rider.say("1 2") == options.join("") + "CHOOSE These fit equally well. Which do you mean?"
   expect rider.say("pick 100").contains("to 2 Brug (A99)\ndistance 599 m")
@@ -139,7 +138,8 @@ test "naming the area saves the question" {
 }
 
 test "an area's name may have an accent, in either case" {
-  var rider = Dialogue(sample.parse("area Fryslân\njunction a 1 A\njunction b 2 B\npath a b 900\n"))
+  world = sketch.of_areas([Area { name: "Fryslân", junctions: "1 2" }], ["1 2 900"])
+  var rider = Dialogue(world)
   expect rider.say("1 2 in {each("fryslân", "FRYSLÂN")}").starts_with("route 1 2\n")
 }
 
@@ -176,8 +176,8 @@ test "nothing is offered for a string that doesn't fit, or that a closure blocks
 }
 
 test "a path may be given twice, and one of another length may be closed" {
-  file = "area A\njunction a 1 Brug\njunction b 2 Molen\npath a b 500\n"
-  var rider = Dialogue(sample.parse(file + each("path b a 500\n", "path b a 450 closed\n")))
+  world = sketch.of("1 2", ["1 2 500", each("2 1 500", "2 1 450 closed")])
+  var rider = Dialogue(world)
   expect rider.say("1 2").contains("\ndistance 500 m = 500\n")
 }
 
@@ -323,9 +323,12 @@ test "one number is too few, however often it's typed" {
 
 // A rider on the row 1 2 2 3 4, where two areas meet between the 2s.
 fn among_twins() -> Dialogue {
-  west = "area West\njunction a 1 A\njunction b 2 B\npath a b 10\n"
-  east = "area East\njunction c 2 C\njunction d 3 D\njunction e 4 E\npath c d 30\npath d e 40\n"
-  Dialogue(sample.parse("{west}{east}path b c 20\narea North\njunction f 2 F\n"))
+  areas = [
+    Area { name: "West", junctions: "1A 2B" },
+    Area { name: "East", junctions: "2C 3D 4E" },
+    Area { name: "North", junctions: "2F" },
+  ]
+  Dialogue(sketch.of_areas(areas, ["1A 2B 10", "2C 3D 30", "3D 4E 40", "2B 2C 20"]))
 }
 
 test "neighbors that share a number aren't taken for a repeat" {
@@ -353,9 +356,19 @@ test "a number twice is only a route if it can start at such neighbors" {
 }
 
 test "neighbors that share a number take a string from another area, unless that area is named" {
-  junctions = List.filled_by(5, i => "junction t{i} {[12, 34, 34, 56, 78][i]} T{i}\n").join("")
-  paths = List.filled_by(4, i => "path t{i} t{i + 1} 1000\n").join("")
-  var rider = Dialogue(sample.parse("{sample.text.utf8_lossy()}area Texel\n{junctions}{paths}"))
+  texel = """
+    area Texel
+    junction t0 12 T0
+    junction t1 34 T1
+    junction t2 34 T2
+    junction t3 56 T3
+    junction t4 78 T4
+    path t0 t1 1000
+    path t1 t2 1000
+    path t2 t3 1000
+    path t3 t4 1000
+    """
+  var rider = Dialogue(sample.with_lines(texel))
   expect rider.say("12 34 34 56 78") == """
     route 12 34 34 56 78
     from 12 T0 (Texel)
@@ -393,11 +406,7 @@ test "a repeated report doesn't skip a ride there and back" {
 }
 
 test "neighbors that share a number are passed one at a time" {
-  var rider = Dialogue(
-    sample.parse(
-      "area A\njunction a 1 A\njunction b 2 B\njunction c 2 C\npath a b 900\npath b c 50\n"
-    )
-  )
+  var rider = Dialogue(sketch.of("1A 2B 2C", ["1A 2B 900", "2B 2C 50"]))
   for line in ["1 2 2", "yes"] { _ = rider.say(line) }
   expect rider.say("2") == "at 2 B (A)\nNEXT 2 (50 m to the finish)"
   expect rider.say("2") == "at 2 C (A)\nARRIVED"
@@ -624,16 +633,9 @@ fn Dialogue.expect_way_back(edit self, line: Str, way: Str, next: Str) {
 
 // Junctions 1 to 8 are a ring. A lane from 1 passes 21, 22 and 23, which are beside 3, 5 and 7.
 fn on_ring_after(lines: [Str], metres_4_to_5: Int = 1000) -> Dialogue {
-  var text = "area A\n"
-  for i in [1, 2, 3, 4, 5, 6, 7, 8, 21, 22, 23] { text.add("junction {i} {i} J\n") }
-  for i in 1..=8 {
-    text.add("path {i} {i % 8 + 1} {if i == 4 { metres_4_to_5 } else { 1000 }}\n")
-  }
-
-  for ends in ["1 21", "21 22", "22 23"] { text.add("path {ends} 500\n") }
-  for ends in ["21 3", "22 5", "23 7"] { text.add("path {ends} 600\n") }
-
-  var rider = Dialogue(sample.parse(text))
+  round = sketch.row("1 2 3 4", 1000) + ["4 5 {metres_4_to_5}"] + sketch.row("5 6 7 8 1", 1000)
+  lane = sketch.row("1 21 22 23", 500) + ["21 3 600", "22 5 600", "23 7 600"]
+  var rider = Dialogue(sketch.of("1 2 3 4 5 6 7 8 21 22 23", round + lane))
   for line in lines { expect not rider.say(line).contains("ERR ") }
 
   rider
@@ -717,16 +719,14 @@ test "a path on a way back can be reported" {
 }
 
 test "a report closes every path that directly joins its junctions" {
-  junctions = "area A\njunction a 1 A\njunction b 2 B\njunction c 3 C\n"
-  var rider =
-    Dialogue(sample.parse(junctions + "path a b 5\npath b a 6\npath a c 50\npath c b 50\n"))
+  var rider = Dialogue(sketch.of("1 2 3", ["1 2 5", "2 1 6", "1 3 50", "3 2 50"]))
   for line in ["1 2", "yes"] { _ = rider.say(line) }
   expect rider.say("closed").ends_with("NEXT 3 2 (100 m to the finish)")
   expect rider.say("2 1").starts_with("route 2 3 1\n")
 }
 
 test "a bridge beside a closed ferry is taken without a word, and a report closes it too" {
-  var rider = Dialogue(sample.parse(sample.text.utf8_lossy() + "path wijk rijswijk 12000\n"))
+  var rider = Dialogue(sample.with_lines("path wijk rijswijk 12000"))
   expect rider.say("21 45 46") == """
     route 21 45 46
     from 21 Cothen (Kromme Rijn)
@@ -840,8 +840,7 @@ test "the rider is asked which path they mean, if two have those numbers" {
 }
 
 test "a picked path that has no way round leaves the question open" {
-  junctions = "area A\njunction a 1 A\njunction b 2 B\njunction c 1 C\njunction d 3 D\n"
-  var rider = Dialogue(sample.parse(junctions + "path a b 5\npath b c 5\npath c d 5\npath d b 5\n"))
+  var rider = Dialogue(sketch.of("1A 2B 1C 3D", sketch.row("1A 2B 1C 3D 2B", 5)))
   for line in ["1 2 1 3", "pick 1", "yes", "closed 1 2"] { _ = rider.say(line) }
   expect rider.say("pick 1").starts_with("closed 1 A (A) to 2 B (A)\nERR blocked ")
   expect rider.say("pick 2").starts_with("closed 2 B (A) to 1 C (A)\ndetour 2 3\n")
@@ -870,8 +869,8 @@ test "an open question is the first reason to refuse a report" {
 
 test "ten reports may stand, from this ride or earlier ones" {
   // Eleven ways lead from 100 to 200, each longer than the one before.
-  ways = List.filled_by(11, i => "junction {i} {i} J\npath a {i} {i + 1}\npath {i} b 50\n")
-  var rider = Dialogue(sample.parse("area A\njunction a 100 A\njunction b 200 B\n{ways.join("")}"))
+  ways = List.filled_by(11, i => "100 {i} {i + 1}") + List.filled_by(11, i => "{i} 200 50")
+  var rider = Dialogue(sketch.of("100 200 0 1 2 3 4 5 6 7 8 9 10", ways))
   for line in ["100 0 200", "yes"] { _ = rider.say(line) }
   for i in 1..=10 {
     expect rider.say("closed").contains("\ndetour 100 {i} 200\n")

@@ -1,5 +1,6 @@
 import random
 import ./sample
+import ./sketch { Area }
 import ./small_world
 
 // Each fit's first junction and its numbers. +34 was skipped, and 78/87 was mistyped as 87.
@@ -71,15 +72,13 @@ test "ties are given one fork at a time" {
 
 // ## The longest strings, which are beyond the model
 
-// A network file's lines for a row of junctions.
-fn row(area: Str, numbers: [Int]) -> Text {
-  var text = "area {area}\n"
-  for i, number in numbers {
-    text.add("junction {area}{i} {number} J{i}\n")
-    if i > 0 { text.add("path {area}{i - 1} {area}{i} 100\n") }
-  }
+fn area_of(name: Str, numbers: [Int]) -> Area {
+  Area { name, junctions: List.filled_by(numbers.size, i => "{numbers[i]}J{i}#{name}").join(" ") }
+}
 
-  text
+// A network where each area's junctions are a row of their own.
+fn in_rows(areas: [Area]) -> Frozen<Network> {
+  sketch.of_areas(areas, areas.flat_map(area => sketch.row(area.junctions, 100)))
 }
 
 // The real signs, for a rider who typed 0, 1, 2 and so on, and made these slips.
@@ -88,8 +87,8 @@ fn signs_for(size: Size, skips: Size, mistypes: Size) -> List<Int> {
   typed[..100] + List.filled(skips, 901) + typed[100..]
 }
 
-fn areas_that_fit(size: Size, text: Str) -> List<Text> {
-  world = sample.parse(text)
+fn areas_that_fit(size: Size, areas: [Area]) -> List<Text> {
+  world = in_rows(areas)
   found = find(world, Scribble { numbers: List.filled_by(size, i => Number(i)) }, [])
   found.map(fit => copy world.junctions[fit.visits[0].junction].area)
 }
@@ -104,18 +103,19 @@ test "a long string gets all of its repairs, and no more" {
     (allowed - 1, 1, 1),
     (allowed, 1, 0),
   )
-  expect areas_that_fit(size, row("A", signs_for(size, skips, mistypes))).size == count
+  expect areas_that_fit(size, [area_of("A", signs_for(size, skips, mistypes))]).size == count
 }
 
 test "however many there are, fewer repairs win, and then fewer mistyped numbers" {
-  mistyped = row("Mistyped", signs_for(200, skips: 0, mistypes: 66))
+  mistyped = area_of("Mistyped", signs_for(200, skips: 0, mistypes: 66))
   (skips, mistypes, winner) = each((67, 0, "Mistyped"), (66, 0, "Other"), (1, 65, "Other"))
-  expect areas_that_fit(200, mistyped + row("Other", signs_for(200, skips, mistypes))) == [winner]
+  other = area_of("Other", signs_for(200, skips, mistypes))
+  expect areas_that_fit(200, [mistyped, other]) == [winner]
 }
 
 test "however many repeats there are, they never outweigh a mistyped number" {
   twins = List.filled(197, 5)
-  world = sample.parse(row("Twins", twins + [1, 2, 9]) + row("Plain", [5, 1, 2, 9, 3]))
+  world = in_rows([area_of("Twins", twins + [1, 2, 9]), area_of("Plain", [5, 1, 2, 9, 3])])
   scribble = Scribble { numbers: (twins + [1, 2, 3]).map(number => Number(number)) }
   expect shown(world, find(world, scribble, [])) == ["J0: 5 1 2 +9 3"]
 }

@@ -1,4 +1,5 @@
 import ./sample
+import ./sketch
 
 fn riding(names: [Str]) -> Ride {
   Ride(Route.along(sample.load(), sample.ids(names)) else panic("the route is open"), Reports {})
@@ -51,13 +52,10 @@ test "a way back never takes a closed path" {
 // The route is 0 to 9, in links of 100 m. A rider strays from its start to a junction that has
 // these paths to it, each as a number and a length. Returns the number where they rejoin.
 fn rejoins_at(paths: [(Int, Int)], links_strayed: Size = 1) -> Number {
-  var text = "area A\n"
-  for i in 0..=10 { text.add("junction {i} {i} J\n") }
-  for i in 0..9 { text.add("path {i} {i + 1} 100\n") }
-  for (number, metres) in paths { text.add("path 10 {number} {metres}\n") }
-
-  line =
-    Route.along(sample.parse(text), List.filled_by(10, i => JunctionId(i))) else panic("it's open")
+  numbers = "0 1 2 3 4 5 6 7 8 9"
+  ways_back = paths.map(((number, metres)) => "10 {number} {metres}")
+  world = sketch.of("{numbers} 10", sketch.row(numbers, 100) + ways_back)
+  line = Route.along(world, List.filled_by(10, i => JunctionId(i))) else panic("it's open")
   position = Position { junction: JunctionId(10), links_followed: 0, links_strayed }
   moved = Ride(line, Reports {}).moved_to(position) else panic("there's a way back")
   moved.numbers()[moved.links_back]
@@ -78,13 +76,10 @@ test "a way back may be exactly twice as long as the nearest, but has to leave l
 
 // A round trip goes 0 1 2 3 0, in links of these lengths. Junction 4 is beside 2, and 5 beside 3.
 fn round_trip(links: [Int]) -> Ride {
-  var text = "area A\n"
-  for i in 0..6 { text.add("junction {i} {i} J\n") }
-  for i, metres in links { text.add("path {i} {(i + 1) % 4} {metres}\n") }
-  text.add("path 4 2 1\npath 5 3 1\n")
-
+  ring = List.filled_by(4, i => "{i} {(i + 1) % 4} {links[i]}")
+  world = sketch.of("0 1 2 3 4 5", ring + ["4 2 1", "5 3 1"])
   walk = List.filled_by(5, i => JunctionId(i % 4))
-  Ride(Route.along(sample.parse(text), walk) else panic("it's open"), Reports {})
+  Ride(Route.along(world, walk) else panic("it's open"), Reports {})
 }
 
 fn Ride.lost_at(self, id: Size, links_followed: Size = 0) -> Ride {

@@ -1,4 +1,5 @@
 import ./sample
+import ./sketch
 
 fn through(names: [Str]) -> Route? { Route.along(sample.load(), sample.ids(names)) }
 
@@ -17,8 +18,6 @@ test "there's no route over a gap or a closed path" {
 }
 
 test "of several paths between two junctions, the shortest open one is taken" {
-  parallel = sample.parse(
-    "area A\njunction a 1 A\njunction b 2 B\npath a b 30\npath a b 10 closed\npath b a 20\n"
-  )
+  parallel = sketch.of("1 2", ["1 2 30", "1 2 10 closed", "2 1 20"])
   expect Route.along(parallel, [JunctionId(0), JunctionId(1)])?.metres() == 20
 }

@@ -6,6 +6,9 @@ pub const text: [u8] = embed "../sample-network.txt"
 
 pub fn load() -> Frozen<Network> { parse(text.utf8_lossy()) }
 
+// The sample, with more lines at its end.
+pub fn with_lines(lines: Str) -> Frozen<Network> { parse("{text.utf8_lossy()}{lines}\n") }
+
 pub fn parse(lines: Str) -> Frozen<Network> {
   Frozen.of(network_file.parse(lines) catch _ { panic("a test's network is valid") })
 }
