@@ -17,11 +17,21 @@ fn Dialogue.say(edit self, line: Str) -> Text {
   said.trim_suffix("\n")
 }
 
-fn after(lines: [Str]) -> Dialogue {
-  var rider = Dialogue(sample.load())
-  for line in lines { expect not rider.say(line).contains("ERR ") }
+// Says lines that only set a test up, none of which may be refused.
+fn Dialogue.say_all(edit self, lines: [Str]) {
+  for line in lines { expect not @say(line).contains("ERR ") }
+}
 
+// A rider who has said these lines, on the sample unless another network is given.
+fn after(lines: [Str], on: Frozen<Network>? = none) -> Dialogue {
+  var rider = Dialogue(on else sample.load())
+  rider.say_all(lines)
   rider
+}
+
+fn first_answer(line: Str) -> Text {
+  var rider = after([])
+  rider.say(line)
 }
 
 // ## Planning
@@ -143,13 +153,13 @@ test "an area's name may have an accent, in either case" {
   expect rider.say("1 2 in {each("fryslân", "FRYSLÂN")}").starts_with("route 1 2\n")
 }
 
-// A rider on the sample, with one area's name written differently in the file.
-fn with_area_written(area: Str, written: Str) -> Dialogue {
-  Dialogue(sample.parse(sample.text.utf8_lossy().replace("area {area}", "area {written}")))
+// The sample, with one area's name written differently in the file.
+fn with_area_written(area: Str, written: Str) -> Frozen<Network> {
+  sample.parse(sample.text.utf8_lossy().replace("area {area}", "area {written}"))
 }
 
 test "a no-break space is an ordinary one, in the file and in what's typed" {
-  var rider = with_area_written("Kromme Rijn", "Kromme\u{a0}Rijn")
+  var rider = Dialogue(with_area_written("Kromme Rijn", "Kromme\u{a0}Rijn"))
   line = each("12 34 56 in Kromme Rijn", "12 34 56 in Kromme~Rijn", "12~34~56 in Kromme Rijn")
   expect rider.say(line.replace("~", "\u{a0}")) == """
     route 12 34 56
@@ -161,7 +171,7 @@ test "a no-break space is an ordinary one, in the file and in what's typed" {
 }
 
 test "an area can be named without its soft hyphen" {
-  var rider = with_area_written("Heuvelrug", "Heuvel\u{ad}rug")
+  var rider = Dialogue(with_area_written("Heuvelrug", "Heuvel\u{ad}rug"))
   expect rider.say("12 34 56 in Heuvelrug").contains("\nfrom 12 Doorn (Heuvel\u{ad}rug)\n")
 }
 
@@ -321,14 +331,14 @@ test "one number is too few, however often it's typed" {
   expect first_answer(line).starts_with("ERR bad_count ")
 }
 
-// A rider on the row 1 2 2 3 4, where two areas meet between the 2s.
-fn among_twins() -> Dialogue {
+// The row 1 2 2 3 4, where two areas meet between the 2s.
+fn row_with_twins() -> Frozen<Network> {
   areas = [
     Area { name: "West", junctions: "1A 2B" },
     Area { name: "East", junctions: "2C 3D 4E" },
     Area { name: "North", junctions: "2F" },
   ]
-  Dialogue(sketch.of_areas(areas, ["1A 2B 10", "2C 3D 30", "3D 4E 40", "2B 2C 20"]))
+  sketch.of_areas(areas, ["1A 2B 10", "2C 3D 30", "3D 4E 40", "2B 2C 20"])
 }
 
 test "neighbors that share a number aren't taken for a repeat" {
@@ -342,14 +352,14 @@ test "neighbors that share a number aren't taken for a repeat" {
     ("1 2 2 2 3", "1 2 2 3", "repair you repeated 2"),
     ("1 2 2 1", "1 2 1", "repair you repeated 2"),
   )
-  var rider = among_twins()
+  var rider = Dialogue(row_with_twins())
   said = rider.say(line)
   expect said.starts_with("route {route}\n")
   expect said.lines().filter(each => each.starts_with("repair ")).join("\n") == repairs
 }
 
 test "a number twice is only a route if it can start at such neighbors" {
-  var rider = among_twins()
+  var rider = Dialogue(row_with_twins())
   expect rider.say("2 2")
     .starts_with("pick 1: 2 2, from 2 B (West)\npick 2: 2 2, from 2 C (East)\nC")
   expect rider.say(each("2 2 in North", "3 3")).starts_with("ERR bad_count ")
@@ -406,8 +416,7 @@ test "a repeated report doesn't skip a ride there and back" {
 }
 
 test "neighbors that share a number are passed one at a time" {
-  var rider = Dialogue(sketch.of("1A 2B 2C", ["1A 2B 900", "2B 2C 50"]))
-  for line in ["1 2 2", "yes"] { _ = rider.say(line) }
+  var rider = after(["1 2 2", "yes"], on: sketch.of("1A 2B 2C", ["1A 2B 900", "2B 2C 50"]))
   expect rider.say("2") == "at 2 B (A)\nNEXT 2 (50 m to the finish)"
   expect rider.say("2") == "at 2 C (A)\nARRIVED"
 }
@@ -501,7 +510,7 @@ test "a wrong turn doesn't throw away a short round trip" {
     NEXT 56 57 35 (15450 m to the finish)
     """
 
-  for line in ["undo", "35"] { _ = rider.say(line) }
+  rider.say_all(["undo", "35"])
   expect rider.say("pick 2") == "at 35 De Uithof (Kromme Rijn)\nNEXT 12 (3800 m to the finish)"
 }
 
@@ -622,7 +631,7 @@ test "a rider is asked where they are before a second wrong turn costs over half
   rider.expect_way_back("pick 1", "34 56 78", "56 78 77 (22850 m")
   expect rider.say("56") == at_bunnik
 
-  for line in ["undo", "undo", "34"] { _ = rider.say(line) }
+  rider.say_all(["undo", "undo", "34"])
   rider.expect_way_back("pick 2", "34 55", "55 33 12 (9700 m")
 }
 
@@ -632,35 +641,34 @@ fn Dialogue.expect_way_back(edit self, line: Str, way: Str, next: Str) {
 }
 
 // Junctions 1 to 8 are a ring. A lane from 1 passes 21, 22 and 23, which are beside 3, 5 and 7.
-fn on_ring_after(lines: [Str], metres_4_to_5: Int = 1000) -> Dialogue {
+fn ring_with_lane(metres_4_to_5: Int = 1000) -> Frozen<Network> {
   round = sketch.row("1 2 3 4", 1000) + ["4 5 {metres_4_to_5}"] + sketch.row("5 6 7 8 1", 1000)
   lane = sketch.row("1 21 22 23", 500) + ["21 3 600", "22 5 600", "23 7 600"]
-  var rider = Dialogue(sketch.of("1 2 3 4 5 6 7 8 21 22 23", round + lane))
-  for line in lines { expect not rider.say(line).contains("ERR ") }
-
-  rider
+  sketch.of("1 2 3 4 5 6 7 8 21 22 23", round + lane)
 }
 
 test "ways back may add up to exactly half, and start afresh once the rider has rejoined" {
-  var rider = on_ring_after(["1 2 3 4 5 6 7 8 1", "yes", "21"])
+  var rider = after(["1 2 3 4 5 6 7 8 1", "yes", "21"], on: ring_with_lane())
   rider.expect_way_back("pick 1", "21 3", "3 4 5 (6600 m")
   rider.expect_way_back("22", "22 5", "5 6 7 (4600 m")
   rider.expect_way_back("23", "23 22 5", "22 5 6 (5100 m")
 
-  _ = rider.say("5")
+  rider.say_all(["5"])
   rider.expect_way_back("23", "23 7", "7 8 1 (2600 m")
 
-  for _ in 0..3 { _ = rider.say("undo") }
+  rider.say_all(["undo", "undo", "undo"])
   rider.expect_way_back("23", "23 22 5", "22 5 6 (5100 m")
 }
 
 test "they may not add up to a metre more" {
-  var rider = on_ring_after(["1 2 3 4 5 6 7 8 1", "yes", "21", "pick 1"], metres_4_to_5: 1001)
+  var rider =
+    after(["1 2 3 4 5 6 7 8 1", "yes", "21", "pick 1"], on: ring_with_lane(metres_4_to_5: 1001))
   rider.expect_way_back("22", "22 21 3", "21 3 4 (7101 m")
 }
 
 test "a report doesn't change what they've left out" {
-  var rider = on_ring_after(["1 2 3 4 5 6 7 8 1", "yes", "21", "pick 1", "22", "closed 8 1"])
+  var rider =
+    after(["1 2 3 4 5 6 7 8 1", "yes", "21", "pick 1", "22", "closed 8 1"], on: ring_with_lane())
   expect rider.say("23") == """
     pick 1: 23 J (A), having left your route at 22 with 6700 m to go
     pick 2: 23 J (A), on your route with 1500 m to go
@@ -670,7 +678,7 @@ test "a report doesn't change what they've left out" {
 }
 
 test "they may leave out more of a route that isn't a round trip" {
-  var rider = on_ring_after(["1 2 3 4 5 6 7 8", "yes", "21"])
+  var rider = after(["1 2 3 4 5 6 7 8", "yes", "21"], on: ring_with_lane())
   rider.expect_way_back("22", "22 23 7", "23 7 8 (2100 m")
 }
 
@@ -700,7 +708,7 @@ test "a report stands through a new string and a yes, after which it can't be un
     CONFIRM Ride this route? Type yes or no.
     """
 
-  _ = rider.say("yes")
+  rider.say_all(["yes"])
   expect rider.say("undo").starts_with("ERR nothing_to_undo ")
   expect rider.say("12 34 56 78") == offer
   expect rider.say("12 34 56").ends_with("CHOOSE These fit equally well. Which do you mean?")
@@ -719,8 +727,7 @@ test "a path on a way back can be reported" {
 }
 
 test "a report closes every path that directly joins its junctions" {
-  var rider = Dialogue(sketch.of("1 2 3", ["1 2 5", "2 1 6", "1 3 50", "3 2 50"]))
-  for line in ["1 2", "yes"] { _ = rider.say(line) }
+  var rider = after(["1 2", "yes"], on: sketch.of("1 2 3", ["1 2 5", "2 1 6", "1 3 50", "3 2 50"]))
   expect rider.say("closed").ends_with("NEXT 3 2 (100 m to the finish)")
   expect rider.say("2 1").starts_with("route 2 3 1\n")
 }
@@ -735,7 +742,7 @@ test "a bridge beside a closed ferry is taken without a word, and a report close
     CONFIRM Ride this route? Type yes or no.
     """
 
-  for line in ["yes", "45"] { expect rider.say(line).starts_with("at ") }
+  rider.say_all(["yes", "45"])
   expect rider.say("closed") == """
     closed 45 Wijk bij Duurstede (Kromme Rijn) to 46 Rijswijk (Kromme Rijn)
     ERR blocked That path is closed, and there's no way round it.
@@ -783,14 +790,9 @@ test "a path further on is reported by its numbers, and undo reopens it" {
     NEXT 12 35 56 (15650 m to the finish)
     """
 
-  _ = rider.say("undo")
+  rider.say_all(["undo"])
   expect rider.say("undo") == "at 12 Utrecht (Kromme Rijn)\nNEXT 34 56 78 (11950 m to the finish)"
   expect rider.say("12 34 56 78") == first_answer("12 34 56 78")
-}
-
-fn first_answer(line: Str) -> Text {
-  var rider = after([])
-  rider.say(line)
 }
 
 test "a rider rejoins where a detour ends, if it bypasses where they were to" {
@@ -840,8 +842,10 @@ test "the rider is asked which path they mean, if two have those numbers" {
 }
 
 test "a picked path that has no way round leaves the question open" {
-  var rider = Dialogue(sketch.of("1A 2B 1C 3D", sketch.row("1A 2B 1C 3D 2B", 5)))
-  for line in ["1 2 1 3", "pick 1", "yes", "closed 1 2"] { _ = rider.say(line) }
+  var rider = after(
+    ["1 2 1 3", "pick 1", "yes", "closed 1 2"],
+    on: sketch.of("1A 2B 1C 3D", sketch.row("1A 2B 1C 3D 2B", 5)),
+  )
   expect rider.say("pick 1").starts_with("closed 1 A (A) to 2 B (A)\nERR blocked ")
   expect rider.say("pick 2").starts_with("closed 2 B (A) to 1 C (A)\ndetour 2 3\n")
 }
@@ -870,8 +874,7 @@ test "an open question is the first reason to refuse a report" {
 test "ten reports may stand, from this ride or earlier ones" {
   // Eleven ways lead from 100 to 200, each longer than the one before.
   ways = List.filled_by(11, i => "100 {i} {i + 1}") + List.filled_by(11, i => "{i} 200 50")
-  var rider = Dialogue(sketch.of("100 200 0 1 2 3 4 5 6 7 8 9 10", ways))
-  for line in ["100 0 200", "yes"] { _ = rider.say(line) }
+  var rider = after(["100 0 200", "yes"], on: sketch.of("100 200 0 1 2 3 4 5 6 7 8 9 10", ways))
   for i in 1..=10 {
     expect rider.say("closed").contains("\ndetour 100 {i} 200\n")
   }
@@ -880,9 +883,9 @@ test "ten reports may stand, from this ride or earlier ones" {
   expect rider.say("closed").starts_with("ERR too_many_closures ")
   expect rider.say("closed 100 0").starts_with("ERR not_ahead ")
 
-  _ = rider.say("undo")
+  rider.say_all(["undo"])
   expect rider.say("closed").contains("\ndetour 100 10 200\n")
-  for line in ["100 0 200", "yes"] { _ = rider.say(line) }
+  rider.say_all(["100 0 200", "yes"])
   expect rider.say("closed").starts_with("ERR too_many_closures ")
 }
 
