@@ -26,7 +26,7 @@ test "trimming stops at the walk's own ends" {
   expect diverted(line, [2, 3, 4, 5]) == "2 1 8 6 5, 2 1 8 6 5 (3 4)"
 }
 
-test "nothing else is shortened" {
+test "a walk that doubles back away from its detour isn't shortened there" {
   expect diverted(line, [1, 2, 3, 2, 3, 4]) == "1 2 3 2 1 8 6 5 4, 2 1 8 6 5 4 (3)"
 }
 

@@ -230,7 +230,7 @@ test "a junction that's typed twice counts once" {
   expect rider.say("next") == at_start
 }
 
-test "each extra copy has a line, however it's written" {
+test "each extra copy of a number has a repair line, however it's written" {
   expect first_answer("12 12 012 34 56 78,78") == """
     route 12 34 56 78
     from 12 Utrecht (Kromme Rijn)
@@ -358,7 +358,7 @@ test "neighbors that share a number aren't taken for a repeat" {
   expect said.lines().filter(each => each.starts_with("repair ")).join("\n") == repairs
 }
 
-test "a number twice is only a route if it can start at such neighbors" {
+test "a number twice is only a route if it can start at neighbors that share it" {
   var rider = Dialogue(row_with_twins())
   expect rider.say("2 2")
     .starts_with("pick 1: 2 2, from 2 B (West)\npick 2: 2 2, from 2 C (East)\nC")
@@ -408,7 +408,7 @@ test "a rider is given three numbers at a time, and needn't report them all" {
   expect rider.say("90") == "at 90 Werkhoven (Kromme Rijn)\nARRIVED"
 }
 
-test "a repeated report doesn't skip a ride there and back" {
+test "a repeated sign doesn't skip a ride there and back" {
   var rider = after(["56 78 90 78 56", "yes", "78"])
   expect rider.say("78").ends_with("NEXT 90 78 56 (9200 m to the finish)")
   expect rider.say("90").ends_with("NEXT 78 56 (5900 m to the finish)")
@@ -466,7 +466,7 @@ test "a sign is taken to be the nearer of two if the other is over twice as far"
   expect rider.say("12").starts_with("at 12 Utrecht ")
 }
 
-test "the rider is asked when two such signs are near" {
+test "a lost rider is asked when two junctions with their sign's number are near" {
   var rider = after(["56 57 79", "yes"])
   expect rider.say("77") == """
     pick 1: 77 Houten (Kromme Rijn), having left your route at 56 with 8700 m to go
@@ -538,7 +538,7 @@ test "a rider on a route there and back can say that they're still on the way ou
   expect rider.say("pick 1").ends_with("NEXT 64 90 78 (18750 m to the finish)")
 }
 
-test "so can one who took a wrong turn on the way out" {
+test "a rider on a route there and back can say that they took a wrong turn on the way out" {
   var rider = after(["12 34 56 78 90 78 56 34 12", "yes"])
   expect rider.say("79") == """
     pick 1: 79 Driebergen (Heuvelrug), having left your route at 12 with 23900 m to go
@@ -647,7 +647,7 @@ fn ring_with_lane(metres_4_to_5: Int = 1000) -> Frozen<Network> {
   sketch.of("1 2 3 4 5 6 7 8 21 22 23", round + lane)
 }
 
-test "ways back may add up to exactly half, and start afresh once the rider has rejoined" {
+test "ways back may together leave out half of a round trip, counted afresh after rejoining" {
   var rider = after(["1 2 3 4 5 6 7 8 1", "yes", "21"], on: ring_with_lane())
   rider.expect_way_back("pick 1", "21 3", "3 4 5 (6600 m")
   rider.expect_way_back("22", "22 5", "5 6 7 (4600 m")
@@ -660,13 +660,13 @@ test "ways back may add up to exactly half, and start afresh once the rider has 
   rider.expect_way_back("23", "23 22 5", "22 5 6 (5100 m")
 }
 
-test "they may not add up to a metre more" {
+test "ways back may not together leave out a metre more than half of a round trip" {
   var rider =
     after(["1 2 3 4 5 6 7 8 1", "yes", "21", "pick 1"], on: ring_with_lane(metres_4_to_5: 1001))
   rider.expect_way_back("22", "22 21 3", "21 3 4 (7101 m")
 }
 
-test "a report doesn't change what they've left out" {
+test "a report doesn't change what a round trip's ways back have left out" {
   var rider =
     after(["1 2 3 4 5 6 7 8 1", "yes", "21", "pick 1", "22", "closed 8 1"], on: ring_with_lane())
   expect rider.say("23") == """
@@ -677,7 +677,7 @@ test "a report doesn't change what they've left out" {
   rider.expect_way_back("pick 1", "23 22 5", "22 5 6 (7200 m")
 }
 
-test "they may leave out more of a route that isn't a round trip" {
+test "ways back may leave out over half of a route that isn't a round trip" {
   var rider = after(["1 2 3 4 5 6 7 8", "yes", "21"], on: ring_with_lane())
   rider.expect_way_back("22", "22 23 7", "23 7 8 (2100 m")
 }
@@ -820,7 +820,7 @@ test "a path that's ridden there and back needs no question, and gets a detour e
     """
 }
 
-test "the rider is asked which path they mean, if two have those numbers" {
+test "the rider is asked which path they mean, if two have the numbers that they report" {
   var rider = after(["12 34 56 78 79 12 34", "yes"])
   expect rider.say(each("closed 12 34", "closed 34 12")) == """
     pick 1: 12 Utrecht (Kromme Rijn) to 34 Amelisweerd (Kromme Rijn)

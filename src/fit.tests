@@ -106,7 +106,7 @@ test "a long string gets all of its repairs, and no more" {
   expect areas_that_fit(size, [area_of("A", signs_for(size, skips, mistypes))]).size == count
 }
 
-test "however many there are, fewer repairs win, and then fewer mistyped numbers" {
+test "in the longest strings too, fewer repairs win, and then fewer mistyped numbers" {
   mistyped = area_of("Mistyped", signs_for(200, skips: 0, mistypes: 66))
   (skips, mistypes, winner) = each((67, 0, "Mistyped"), (66, 0, "Other"), (1, 65, "Other"))
   other = area_of("Other", signs_for(200, skips, mistypes))

@@ -117,7 +117,7 @@ test "no unexpected sign costs over half of a round trip, unless the rider says 
   expect shortcuts > 100
 }
 
-test "nor do any number of wrong turns together, before the rider is back on the route" {
+test "wrong turns never together cost over half of a round trip, before the rider rejoins it" {
   var rng = random.new(14), added_up = 0
   for _ in 0..1000 {
     world = small_world.draw_untied(edit rng)

@@ -185,7 +185,7 @@ test "the server doesn't start if two junctions would read alike" {
   expect complaint.contains("line 4 of the network: ") and complaint.contains("line 3 ")
 }
 
-test "nor if they differ only by a pasted space or an invisible character" {
+test "the server doesn't start if only a pasted space or an invisible tells junctions apart" {
   name = each("De\u{a0}Molen", "De Molen\u{200b}", "De Molen \u{200b}", "De Mo\u{ad}len")
   complaint = complaint_about(with_de_molen + "junction c 2 {name}\n")
   expect complaint.contains("line 4 of the network: ") and complaint.contains("line 3 ")

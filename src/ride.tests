@@ -24,7 +24,7 @@ test "a wrong turn at the start of a round trip doesn't end it" {
   expect ride.stray_to("Lunetten")?.numbers() == [33, 55, 34, 56, 35, 12]
 }
 
-test "nor does setting off the wrong way round" {
+test "setting off the wrong way round doesn't end a round trip" {
   ride = riding([
     "Utrecht", "Lunetten", "Fort Vechten", "Houten", "Odijk", "Bunnik", "De Uithof", "Utrecht",
   ])
@@ -92,7 +92,7 @@ test "a way back may leave out exactly half of a round trip, and not a metre mor
   expect round_trip([100, 101, 100, 100]).lost_at(4).numbers() == [4, 2, 1, 2, 3, 0]
 }
 
-test "it's half of the whole trip, from where the rider left it, however many ways back it takes" {
+test "ways back may together leave out half of the whole trip, from where the rider left it" {
   ride = round_trip([150, 100, 100, 50])
   expect ride.lost_at(5, links_followed: 1).numbers() == [5, 3, 0]
   expect ride.advanced(1).lost_at(5).numbers() == [5, 3, 0]
