@@ -38,7 +38,8 @@ spec fn Detour.is_for_closure(
 }
 
 spec fn is_closed(network: Network, reports: Reports, from: JunctionId, to: JunctionId) -> Bool {
-  reports.close(from, to) or not network.paths.any(path => path.is_open and path.joins(from, to))
+  reports.has_closed(from, to)
+    or not network.paths.any(path => path.is_open and path.joins(from, to))
 }
 
 // Each detour takes a stretch of its own round a closure, and they're in riding order.
@@ -118,7 +119,7 @@ pub fn find(
     invariant last_return <= at and every each in detours { each.returns_at() <= last_return }
 
     (from, to) = (walk[at], walk[at + 1])
-    if network.open_link(from, to) is not none and not reports.close(from, to) {
+    if network.open_link(from, to) is not none and not reports.has_closed(from, to) {
       at += 1
       continue
     }

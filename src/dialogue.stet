@@ -177,15 +177,15 @@ pub fn Dialogue.respond(edit self, request: Request) -> Text {
   }
 
   // The reply to a report is the one for that path, and any path that's listed can be picked.
-  claim every Dialogue.close returned text { succeeds and result == text }
+  claim every Dialogue.close_path returned text { succeeds and result == text }
   claim if request is :pick(choice)
       and old @question is some(:which_path(options))
       and 1 <= choice <= options.size {
-    Dialogue.close called
+    Dialogue.close_path called
   }
 
   // A path is only closed if the rider picked it, or their words fit no other.
-  claim before Dialogue.close(_, path) {
+  claim before Dialogue.close_path(_, path) {
     match (request, old @question) {
       (:pick(choice), some(:which_path(options))) => options.get(choice - 1) == path
       (:closed(name), none) => old @ride is some(ride) and ride.are_named(name, [path])
@@ -263,7 +263,7 @@ fn Dialogue.pick(edit self, choice: Int) -> Text {
       if picked.is_whole { @offer(picked) } else { @search(scribble, picked.junctions()) }
     }
     :which_position(options) => @move_to(options[option_index(choice, options.size)])
-    :which_path(options) => @close(options[option_index(choice, options.size)])
+    :which_path(options) => @close_path(options[option_index(choice, options.size)])
     :confirm(_) => fail Refusal.not_asked
   }
 }
@@ -343,7 +343,7 @@ fn Dialogue.report_closure(edit self, name: PathName) -> Text {
     } else if @question is some(:which_path(options)) {
       succeeds and ride.are_named(name, options) and identical(@ride, old @ride)
     } else {
-      succeeds and last Dialogue.close returned text and result == text
+      succeeds and last Dialogue.close_path returned text and result == text
     }
   } else {
     fails :not_riding
@@ -354,12 +354,12 @@ fn Dialogue.report_closure(edit self, name: PathName) -> Text {
   options = ride.paths_named(name)
   if options.is_empty() { fail Refusal.not_ahead }
   if ride.reports.paths.size >= max_reports { fail Refusal.too_many_closures }
-  if options is [only] { return @close(only) }
+  if options is [only] { return @close_path(only) }
   @question = :which_path(options)
   reply.which_path(@network, options)
 }
 
-fn Dialogue.close(edit self, path: Crossing) -> Text {
+fn Dialogue.close_path(edit self, path: Crossing) -> Text {
   proved require @ride is some(current)
     and current.crosses(path)
     and current.reports.paths.size < 10

@@ -7,7 +7,7 @@ pub type Passage = open_paths(Reports) | all_paths
 
 fn Passage.includes(self, path: CyclePath) -> Bool {
   match self {
-    :open_paths(reports) => path.is_open and not reports.close(path.a, path.b)
+    :open_paths(reports) => path.is_open and not reports.has_closed(path.a, path.b)
     :all_paths => true
   }
 }

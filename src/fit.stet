@@ -146,7 +146,7 @@ fn costs_to_finish(network: Network, scribble: Scribble) -> List<List<u32>> {
     row = if scribble.is_copy(index) {
       row_before_copy(network, later, scribble.numbers[index], budget)
     } else {
-      earlier_row(network, later, scribble.numbers[index], budget)
+      row_before_new_number(network, later, scribble.numbers[index], budget)
     }
 
     rows.push(row)
@@ -156,11 +156,12 @@ fn costs_to_finish(network: Network, scribble: Scribble) -> List<List<u32>> {
   rows
 }
 
-fn earlier_row(network: Network, later: [u32], next_number: Number, budget: Int) -> List<u32> {
+// A number that isn't a copy is a step to any neighbor, perhaps after some skipped junctions.
+fn row_before_new_number(network: Network, later: [u32], number: Number, budget: Int) -> List<u32> {
   // Each of these is a junction, and the cost of stepping onto it and finishing from there.
   var arrivals = Deque<(JunctionId, Int)>()
   for id: JunctionId, junction in network.junctions {
-    cost = origin_of(junction, next_number).cost() + later[Int(id)]
+    cost = origin_of(junction, number).cost() + later[Int(id)]
     if cost <= budget { arrivals.push_back((id, cost)) }
   }
 

@@ -33,12 +33,12 @@ pub fn Crossing.joins(self, a: JunctionId, b: JunctionId) -> Bool {
 // rider shares. Each closes every path that directly joins its junctions, both ways.
 pub data Reports { paths: List<Crossing> = [] }
 
-pub fn Reports.close(self, from: JunctionId, to: JunctionId) -> Bool {
+pub fn Reports.has_closed(self, from: JunctionId, to: JunctionId) -> Bool {
   @paths.any(path => path.joins(from, to))
 }
 
 pub spec fn Reports.allow(self, walk: [JunctionId]) -> Bool {
-  every i in 1..walk.size { not @close(walk[i - 1], walk[i]) }
+  every i in 1..walk.size { not @has_closed(walk[i - 1], walk[i]) }
 }
 
 pub type Network {

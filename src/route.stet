@@ -41,7 +41,7 @@ pub fn Route.avoiding(
   }
 
   for i in 1..junctions.size {
-    if reports.close(junctions[i - 1], junctions[i]) { return none }
+    if reports.has_closed(junctions[i - 1], junctions[i]) { return none }
   }
 
   Route.along(network, junctions)
