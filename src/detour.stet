@@ -11,7 +11,7 @@ pub data Detour { closed: Crossing, way: Route, leaves_at: Size, bypassed: List<
 pub fn Detour.returns_at(self) -> Size { @leaves_at + @bypassed.size + 1 }
 
 // A closed path that has no way round.
-pub data Blocked { from: JunctionId, to: JunctionId }
+pub data Blocked { closed: Crossing }
 
 // The stretch has the detour's own ends, and just the junctions that it owns up to bypassing.
 spec fn Detour.fits(self, walk: [JunctionId]) -> Bool {
@@ -126,8 +126,7 @@ pub fn find(
 
     closed = Crossing { from, to }
     if not ways.has(closed) {
-      ways[closed] = explore.shortest_route(network, reports, from, to)
-        else fail Blocked { from, to }
+      ways[closed] = explore.shortest_route(network, reports, from, to) else fail Blocked { closed }
     }
 
     whole = Detour { closed, way: ways[closed], leaves_at: at, bypassed: [] }

@@ -1,3 +1,4 @@
+import ./network { Crossing }
 import ./sample
 
 fn through(names: [Str]) -> Proposal {
@@ -21,7 +22,7 @@ test "a closed path is replaced by a detour, which counts toward the distance" {
 test "a closed path with no way round is named" {
   ferry = sample.ids(["Wijk bij Duurstede", "Rijswijk"])
   _ = through(["Cothen", "Wijk bij Duurstede", "Rijswijk"]) catch blocked {
-    expect blocked == detour.Blocked { from: ferry[0], to: ferry[1] }
+    expect blocked == detour.Blocked { closed: Crossing { from: ferry[0], to: ferry[1] } }
     return
   }
 

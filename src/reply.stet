@@ -118,7 +118,7 @@ fn detour_lines(detour: Detour) -> Text {
   claim every id in detour.bypassed { result.contains(bypass_line(detour.way.network, id)) }
 
   network = detour.way.network
-  var text = closed_line(network, detour.closed.from, detour.closed.to)
+  var text = closed_line(network, detour.closed)
   text.add("detour {numbers(network, detour.way.junctions)}\n")
   for id in detour.bypassed { text.add(bypass_line(network, id)) }
 
@@ -134,12 +134,10 @@ fn distance_line(route: Route) -> Text {
 }
 
 pub fn blocked(network: Network, closure: Blocked) -> Text {
-  closed_line(network, closure.from, closure.to) + refused(:blocked)
+  closed_line(network, closure.closed) + refused(:blocked)
 }
 
-fn closed_line(network: Network, from: JunctionId, to: JunctionId) -> Text {
-  "closed {place(network, from)} to {place(network, to)}\n"
-}
+fn closed_line(network: Network, path: Crossing) -> Text { "closed {ends(network, path)}\n" }
 
 // ## Riding
 
@@ -180,17 +178,19 @@ pub fn which_position(ride: Ride, options: [Position]) -> Text {
 
 pub fn which_path(network: Network, options: [Crossing]) -> Text {
   var text = ""
-  for index, option in options {
-    text.add("pick {index + 1}: {place(network, option.from)} to {place(network, option.to)}\n")
-  }
+  for index, option in options { text.add("pick {index + 1}: {ends(network, option)}\n") }
 
   text + "CHOOSE Which path is closed?\n"
 }
 
-// ## Naming junctions
+// ## Naming junctions and paths
 
 fn numbers(network: Network, ids: [JunctionId]) -> Text {
   ids.map(id => "{network.number_of(id)}").join(" ")
 }
 
 fn place(network: Network, id: JunctionId) -> Text { network.junctions[id].label() }
+
+fn ends(network: Network, path: Crossing) -> Text {
+  "{place(network, path.from)} to {place(network, path.to)}"
+}
