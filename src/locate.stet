@@ -13,27 +13,22 @@ pub fn locate(ride: Ride, sign: Number) -> List<Position> {
     }
   }
 
+  // A number that the rider was told to expect is believed, wherever else it's shown.
   if ride.links_to_expected(sign) is some(links_followed) {
     return [
       Position { junction: ride.ahead.junctions[links_followed], links_followed, links_strayed: 0 },
     ]
   }
 
+  // Any other is looked for twice: from where they were last seen, and from the whole route ahead.
+  // If the route itself shows it, the second search need go no further.
   near_last_seen = positions_near(ride, ride.ahead.junctions[..1], sign)
-  rejoin_limits =
-    Map.of(near_last_seen, near => (near.junction, ride.rejoin_limit(near.links_strayed)))
   on_route = positions_on_route(ride, sign)
-  if not on_route.is_empty() {
-    settled = junctions_of(on_route.filter(on => is_covered(on, rejoin_limits)))
-    return near_last_seen.filter(near => not settled.has(near.junction)) + on_route
-  }
+  if not on_route.is_empty() { return merge_with_passes(ride, near_last_seen, on_route) }
 
   further_on =
     positions_near(ride, ride.ahead.junctions, sign).filter(position => position.links_followed > 0)
-
-  // If the rider has to say how they got to a junction, every answer has to be there to pick.
-  in_doubt = junctions_of(further_on.filter(position => not is_covered(position, rejoin_limits)))
-  near_last_seen + further_on.filter(position => in_doubt.has(position.junction))
+  merge_with_later_turns(ride, near_last_seen, further_on)
 }
 
 pub spec fn explains(ride: Ride, sign: Number, position: Position) -> Bool {
@@ -49,6 +44,49 @@ pub spec fn is_shown_further_on(ride: Ride, sign: Number, links: Int) -> Bool {
       not ahead.network.shows(ahead.junctions[i], sign)
     }
 }
+
+// ## Merging what the two searches found
+
+// A junction on the route counts once for each time that the route passes it. It counts as a wrong
+// turn too only if a way back couldn't rejoin there.
+fn merge_with_passes(
+  ride: Ride,
+  near_last_seen: [Position],
+  on_route: [Position],
+) -> List<Position> {
+  limits = rejoin_limits(ride, near_last_seen)
+  within_reach = junctions_of(on_route.filter(pass => is_within_reach(pass, limits)))
+  near_last_seen.filter(near => not within_reach.has(near.junction)) + on_route
+}
+
+// A junction off the route counts once, unless the rider may have turned off for it beyond where
+// they could otherwise rejoin. They then have to say where, so every such turn is there to pick.
+fn merge_with_later_turns(
+  ride: Ride,
+  near_last_seen: [Position],
+  further_on: [Position],
+) -> List<Position> {
+  limits = rejoin_limits(ride, near_last_seen)
+  beyond_reach = junctions_of(further_on.filter(turn => not is_within_reach(turn, limits)))
+  near_last_seen + further_on.filter(turn => beyond_reach.has(turn.junction))
+}
+
+// For each junction, how many links ahead a rider who strayed straight to it could rejoin.
+fn rejoin_limits(ride: Ride, near_last_seen: [Position]) -> Map<JunctionId, Size> {
+  Map.of(near_last_seen, near => (near.junction, ride.rejoin_limit(near.links_strayed)))
+}
+
+// Whether a rider who strayed straight to this position's junction could rejoin as far along the
+// route as this position followed it.
+fn is_within_reach(position: Position, limits: Map<JunctionId, Size>) -> Bool {
+  limits.get(position.junction) is some(limit) and position.links_followed <= limit
+}
+
+fn junctions_of(positions: [Position]) -> Set<JunctionId> {
+  Set.of(positions.map(position => position.junction))
+}
+
+// ## The searches
 
 fn positions_on_route(ride: Ride, sign: Number) -> List<Position> {
   var positions = List<Position>()
@@ -94,14 +132,4 @@ fn passes_of(stretch: [JunctionId], wanted: Set<JunctionId>) -> Map<JunctionId, 
   }
 
   found
-}
-
-// Whether a rider who got to the same junction from where they were last seen could rejoin where
-// this position left the route, so that there's no need to ask.
-fn is_covered(position: Position, rejoin_limits: Map<JunctionId, Size>) -> Bool {
-  rejoin_limits.get(position.junction) is some(limit) and position.links_followed <= limit
-}
-
-fn junctions_of(positions: [Position]) -> Set<JunctionId> {
-  Set.of(positions.map(position => position.junction))
 }
