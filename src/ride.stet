@@ -4,7 +4,8 @@ import ./explore
 import ./network { Crossing, JunctionId, Number, Reports }
 import ./route { Route }
 
-// How many junctions a rider is told about at a time.
+// How many junctions a rider is told about at a time. It's also how far on a lost rider may rejoin,
+// past where they'd have been by now. The claims say 3, so that they catch a change to it.
 const lookahead = 3
 
 // `ahead` starts where the rider was last seen. If that's off the confirmed route, its first
@@ -16,6 +17,9 @@ pub type Ride {
   pub readonly metres_left_out: Size = 0,  // by ways back, since the rider was last on the route
   pub readonly reports: Reports,           // from this ride and the connection's earlier ones
   pub readonly confirmed: ProofOnly<Route>,
+
+  // The length of `confirmed`, if it's a round trip. Only proofs can read `confirmed`, which saves
+  // copying a second route at every sign, and this is all that the running code needs of it.
   round_trip_metres: Int?,
 }
   claim @links_back <= @ahead.links.size
@@ -35,24 +39,12 @@ pub spec fn Ride.on_route(self) -> [JunctionId] { @ahead.junctions[@links_back..
 
 pub spec fn Ride.is_round_trip(self) -> Bool { @confirmed.start() == @confirmed.finish() }
 
-// The total so far, and the route up to this many links along `ahead`.
-spec fn Ride.left_out_to(self, links: Int) -> Int {
-  @metres_left_out + @ahead.links[@links_back..links].sum()
-}
-
-// Whether a way back from the start of `ahead` may leave out the route up to this many links on.
-spec fn Ride.may_cut_to(self, links: Int) -> Bool {
-  not @is_round_trip() or 2 * @left_out_to(links) <= @confirmed.links.sum()
-}
-
-// What the ways back will have left out in all, for a rider who follows `ahead` for some links and
-// is then to rejoin it further on. That starts afresh if they got as far as the route.
-spec fn Ride.total_left_out(self, links_followed: Int, rejoined_at: Int) -> Int {
-  if links_followed < @links_back {
-    @left_out_to(rejoined_at)
-  } else {
-    @ahead.links[links_followed..rejoined_at].sum()
-  }
+// Whether this is still the trip that `earlier` was, on the same network and with the same reports.
+pub spec fn Ride.carries_on(self, earlier: Ride) -> Bool {
+  @ahead.finish() == earlier.ahead.finish()
+    and @ahead.is_on(earlier.ahead.network)
+    and identical(@confirmed, earlier.confirmed)
+    and @reports == earlier.reports
 }
 
 pub spec fn is_tail(tail: [JunctionId], whole: [JunctionId]) -> Bool {
@@ -94,17 +86,13 @@ pub fn Ride.links_to_expected(self, sign: Number) -> Size? {
 
 pub fn Ride.advanced(self, links: Size) -> Ride {
   require links <= @ahead.links.size
-  claim result.ahead.finish() == @ahead.finish()
-  claim result.ahead.is_on(@ahead.network)
-  claim identical(result.confirmed, @confirmed) and result.reports == @reports
+  claim result.carries_on(self)
 
   Ride {
+    ..self,
     ahead: @ahead.after(links),
     links_back: max(@links_back - links, 0),
     metres_left_out: if links < @links_back { @metres_left_out } else { 0 },
-    reports: @reports,
-    confirmed: @confirmed,
-    round_trip_metres: @round_trip_metres,
   }
 }
 
@@ -112,11 +100,9 @@ pub fn Ride.advanced(self, links: Size) -> Ride {
 pub fn Ride.moved_to(self, position: Position) -> Ride? {
   require position.links_followed <= @ahead.links.size
   proved require position.belongs_to(self)
-  claim if result is some(moved) { moved.ahead.start() == position.junction }
-  claim if result is some(moved) { moved.ahead.finish() == @ahead.finish() }
-  claim if result is some(moved) { moved.ahead.is_on(@ahead.network) }
-  claim if result is some(moved) { identical(moved.confirmed, @confirmed) }
-  claim if result is some(moved) { moved.reports == @reports }
+  claim if result is some(moved) {
+    moved.ahead.start() == position.junction and moved.carries_on(self)
+  }
 
   // A rider who hasn't strayed just carries on.
   claim if position.links_strayed == 0 {
@@ -128,16 +114,15 @@ pub fn Ride.moved_to(self, position: Position) -> Ride? {
     may_rejoin(@ahead.junctions[left_at..], position.links_strayed, moved.on_route())
   }
 
-  // The total misses nothing that a way back leaves out.
+  // The total, which Ride's own claim limits to half of a round trip, misses nothing that a way
+  // back leaves out. It starts afresh if the rider got as far as the route.
   claim if result is some(moved) {
     rejoined_at = @ahead.junctions.size - moved.on_route().size
-    moved.metres_left_out == @total_left_out(position.links_followed, rejoined_at)
-  }
-
-  // On a round trip, the ways back together leave out at most half of the trip.
-  claim if result is some(moved) and @is_round_trip() {
-    rejoined_at = @ahead.junctions.size - moved.on_route().size
-    2 * @total_left_out(position.links_followed, rejoined_at) <= @confirmed.links.sum()
+    if position.links_followed < @links_back {
+      moved.metres_left_out == @total_left_out(rejoined_at)
+    } else {
+      moved.metres_left_out == @ahead.links[position.links_followed..rejoined_at].sum()
+    }
   }
 
   left = @advanced(position.links_followed)
@@ -149,13 +134,13 @@ pub fn Ride.moved_to(self, position: Position) -> Ride? {
 }
 
 // Someone who strayed from the start of `route` rejoins it there, or up to three junctions past
-// where they'd have been by now, and no loop of it is cut out.
+// where they'd have been by now, and no loop of it is left out.
 pub spec fn may_rejoin(route: [JunctionId], links_strayed: Int, rest: [JunctionId]) -> Bool {
-  links_cut = route.size - rest.size
+  links_left_out = route.size - rest.size
   rest.size > 0
     and is_tail(rest, route)
-    and links_cut <= links_strayed + 3
-    and has_no_loop(route[..=links_cut])
+    and links_left_out <= links_strayed + 3
+    and has_no_loop(route[..=links_left_out])
 }
 
 spec fn has_no_loop(walk: [JunctionId]) -> Bool {
@@ -164,17 +149,23 @@ spec fn has_no_loop(walk: [JunctionId]) -> Bool {
   }
 }
 
+// What the ways back will have left out in all, if the next ends this many links along `ahead`.
+spec fn Ride.total_left_out(self, rejoined_at: Int) -> Int {
+  @metres_left_out + @ahead.links[@links_back..rejoined_at].sum()
+}
+
+// The rule of half: on a round trip, that total is at most half of the confirmed distance.
+spec fn Ride.may_leave_out_to(self, rejoined_at: Int) -> Bool {
+  not @is_round_trip() or 2 * @total_left_out(rejoined_at) <= @confirmed.links.sum()
+}
+
 // Of the short ways back, takes the one that leaves the least to ride.
 fn Ride.rejoined(self, from: JunctionId, links_strayed: Size) -> Ride? {
-  claim if result is some(moved) { moved.ahead.start() == from }
-  claim if result is some(moved) { moved.ahead.finish() == @ahead.finish() }
-  claim if result is some(moved) { moved.ahead.is_on(@ahead.network) }
-  claim if result is some(moved) { identical(moved.confirmed, @confirmed) }
-  claim if result is some(moved) { moved.reports == @reports }
+  claim if result is some(moved) { moved.ahead.start() == from and moved.carries_on(self) }
   claim if result is some(moved) { may_rejoin(@on_route(), links_strayed, moved.on_route()) }
   claim if result is some(moved) {
     rejoined_at = @ahead.junctions.size - moved.on_route().size
-    @may_cut_to(rejoined_at) and moved.metres_left_out == @left_out_to(rejoined_at)
+    @may_leave_out_to(rejoined_at) and moved.metres_left_out == @total_left_out(rejoined_at)
   }
 
   goals = @ahead.junctions[@links_back..=@rejoin_limit(links_strayed)]
@@ -207,51 +198,47 @@ fn Ride.links_to_meet(self, way_back: Route) -> Size {
 fn Ride.with_way_back(self, way: [JunctionId]) -> Ride {
   proved require way.size > 0
     and @on_route().find(way[way.size - 1]) is some(at)
-    and @may_cut_to(@links_back + at)
-  claim way.first() == result.ahead.start()
-  claim result.ahead.finish() == @ahead.finish()
-  claim result.ahead.is_on(@ahead.network)
-  claim identical(result.confirmed, @confirmed) and result.reports == @reports
+    and @may_leave_out_to(@links_back + at)
+  claim way.first() == result.ahead.start() and result.carries_on(self)
   claim @on_route().find(way[way.size - 1]) is some(at) and result.on_route() == @on_route()[at..]
-  claim result.metres_left_out == @left_out_to(@ahead.junctions.size - result.on_route().size)
+  claim result.metres_left_out == @total_left_out(@ahead.junctions.size - result.on_route().size)
 
   way_back =
     Route.avoiding(@ahead.network, @reports, way) else panic("only open paths were explored")
   meeting = @links_to_meet(way_back)
   Ride {
+    ..self,
     ahead: way_back.followed_by(@ahead.after(meeting)),
     links_back: way_back.links.size,
     metres_left_out: @metres_left_out + @ahead.links[@links_back..meeting].sum(),
-    reports: @reports,
-    confirmed: @confirmed,
-    round_trip_metres: @round_trip_metres,
   }
 }
 
 // How many links along `ahead` a rider who strayed from its start may rejoin it. A round trip
-// passes near its own finish, so with no limit a way back could cut out the whole trip. Hence it's
-// a little past where the rider would have been by now, or before the route revisits a junction or
-// more than half of a round trip is left out in all.
+// passes near its own finish, so with no limit a way back could leave out the whole trip. Hence
+// it's a little past where the rider would have been by now, or before the route revisits a
+// junction or more than half of a round trip is left out in all.
 pub fn Ride.rejoin_limit(self, links_strayed: Size) -> Size {
   claim @links_back <= result <= min(@links_back + links_strayed + 3, @ahead.links.size)
   claim has_no_loop(@ahead.junctions[@links_back..=result])
-  claim every links in @links_back..=result { @may_cut_to(links) }
+  claim every links in @links_back..=result { @may_leave_out_to(links) }
 
   // Only the finish, a loop or half of a round trip makes it any less.
   claim result == min(@links_back + links_strayed + 3, @ahead.links.size)
     or @ahead.junctions[@links_back..=result].has(@ahead.junctions[result + 1])
-    or not @may_cut_to(result + 1)
+    or not @may_leave_out_to(result + 1)
 
   furthest = min(@links_back + links_strayed + lookahead, @ahead.links.size)
-  var limit = @links_back, metres_cut = 0, passed = Set.of([@ahead.junctions[@links_back]])
+  var limit = @links_back, left_out: Int = @metres_left_out
+  var passed = Set.of([@ahead.junctions[@links_back]])
   while limit < furthest and passed.add(@ahead.junctions[limit + 1]) {
-    invariant metres_cut == @ahead.links[@links_back..limit].sum()
+    invariant left_out == @total_left_out(limit)
     invariant every id: JunctionId {
       passed.has(id) == @ahead.junctions[@links_back..=limit].has(id)
     }
 
-    metres_cut += @ahead.links[limit]
-    if @round_trip_metres is some(whole) and 2 * (@metres_left_out + metres_cut) > whole { break }
+    left_out += @ahead.links[limit]
+    if @round_trip_metres is some(whole) and 2 * left_out > whole { break }
     limit += 1
   }
 
@@ -359,12 +346,10 @@ pub fn Ride.diverted(self, closed: Crossing) -> (Ride, List<Detour>) {
   rest = detour.splice(network, reports, walk, meeting, walk.size - 1, detours[split..])
   proof detour.parts_join(walk, meeting, walk.size, detours, split)
   ride = Ride {
+    ..self,
     ahead: way_back.followed_by(rest),
     links_back: way_back.links.size,
-    metres_left_out: @metres_left_out,
     reports,
-    confirmed: @confirmed,
-    round_trip_metres: @round_trip_metres,
   }
 
   (ride, detours)
