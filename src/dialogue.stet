@@ -9,6 +9,7 @@ import ./request { Request }
 import ./ride { PathName, Position, Ride, is_tail }
 import ./route { Route }
 
+// The claims say 10 instead of using these names, so that they catch a change to either limit.
 const max_undos = 10
 const max_reports = 10
 
@@ -25,7 +26,7 @@ pub type Dialogue {
   ride: Ride? = none,
   earlier_rides: List<Ride> = [],  // for undo, oldest first
 }
-  claim @earlier_rides.size <= max_undos
+  claim @earlier_rides.size <= 10
   claim every earlier in @earlier_rides { @ride is some(ride) and is_same_trip(earlier, ride) }
 
   // A route's own claims are about the network that it holds, and that's always this one.
@@ -85,7 +86,9 @@ pub fn Dialogue.is_riding(self) -> Bool { @ride is some(ride) and not ride.has_a
 // Each ride holds the reports that it avoids, so undo gives back both together.
 fn Dialogue.reports(self) -> Reports { @ride?.reports else Reports {} }
 
-pub fn Dialogue.is_planning_step(self, request: Request) -> Bool {
+// Whether a request may have to fit a string to the whole network, or find an offer's detours. The
+// caller should answer those on a helper thread, so that other riders don't wait for them.
+pub fn Dialogue.is_slow_planning(self, request: Request) -> Bool {
   request is :plan(_) or (request is :pick(_) and @question is some(:which_fit(_, _)))
 }
 
@@ -200,7 +203,7 @@ pub fn Dialogue.respond(edit self, request: Request) -> Text {
       identical(@ride, old @ride) and identical(@earlier_rides, old @earlier_rides)
     } else {
       old @ride is some(before)
-        and identical(@earlier_rides, (old @earlier_rides).last_items(9) + [before])
+        and identical(@earlier_rides, (old @earlier_rides + [before]).last_items(10))
     }
   }
 
@@ -226,15 +229,7 @@ pub fn Dialogue.respond(edit self, request: Request) -> Text {
   claim identical(@network, old @network)
 
   match request {
-    :plan(scribble) => {
-      if scribble.is_one_junction(@network) { fail Refusal.bad_count }
-      if scribble.area is not none
-          and not @network.junctions.any(each => scribble.may_start_at(each)) {
-        fail Refusal.no_area
-      }
-
-      @search(scribble, [])
-    }
+    :plan(scribble) => @plan(scribble)
     :pick(choice) => @pick(choice)
     :yes => @confirm()
     :no => {
@@ -274,6 +269,15 @@ fn option_index(choice: Int, option_count: Size) -> Size {
 }
 
 // ## Planning
+
+fn Dialogue.plan(edit self, scribble: Scribble) -> Text {
+  if scribble.is_one_junction(@network) { fail Refusal.bad_count }
+  if scribble.area is not none and not @network.junctions.any(each => scribble.may_start_at(each)) {
+    fail Refusal.no_area
+  }
+
+  @search(scribble, [])
+}
 
 fn Dialogue.search(edit self, scribble: Scribble, begun: [JunctionId]) -> Text {
   // A tie is always asked about, and none of its fits is left out.

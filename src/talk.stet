@@ -44,7 +44,7 @@ pub fn handle_connection(edit connection: listener.Connection, network: Frozen<N
     // safe while no command reaches beyond its own connection.
     {
       asked = read_request(edit connection)
-      if dialogue.is_planning_step(asked) {
+      if dialogue.is_slow_planning(asked) {
         connection.flush()
         connection.send(respond_on_helper(edit dialogue, asked))
       } else {
