@@ -1,4 +1,6 @@
 // One rider's conversation. Nothing here waits or reaches another rider.
+part dialogue/offers, dialogue/signs, dialogue/reports, dialogue/undo
+
 import ./fit { Fit, Scribble }
 import ./locate { is_shown_further_on, locate }
 import ./network { Crossing, JunctionId, Network, Number, Reports }
@@ -266,139 +268,6 @@ fn Dialogue.pick(edit self, choice: Int) -> Text {
 fn option_index(choice: Int, option_count: Size) -> Size {
   if not 1 <= choice <= option_count { fail Refusal.no_such_option }
   choice - 1
-}
-
-// ## Planning
-
-fn Dialogue.plan(edit self, scribble: Scribble) -> Text {
-  if scribble.is_one_junction(@network) { fail Refusal.bad_count }
-  if scribble.area is not none and not @network.junctions.any(each => scribble.may_start_at(each)) {
-    fail Refusal.no_area
-  }
-
-  @search(scribble, [])
-}
-
-fn Dialogue.search(edit self, scribble: Scribble, begun: [JunctionId]) -> Text {
-  // A tie is always asked about, and none of its fits is left out.
-  claim if fit.find(@network, scribble, begun) returns fits and fits.size >= 2 {
-    succeeds
-      and @question is some(:which_fit(_, asked))
-      and asked == fits
-      and result == reply.which_fit(@network, fits)
-  }
-
-  options = fit.find(@network, scribble, begun)
-  if options.is_empty() { fail Refusal.no_fit }
-  if options is [only] { return @offer(only) }
-  @question = :which_fit(scribble, options)
-  reply.which_fit(@network, options)
-}
-
-fn Dialogue.offer(edit self, whole: Fit) -> Text {
-  proposed = propose(@network, @reports(), whole.visits) catch closure {
-    return reply.blocked(@network, closure)
-  }
-
-  @question = :confirm(proposed)
-  reply.confirm(proposed)
-}
-
-fn Dialogue.confirm(edit self) -> Text {
-  some(:confirm(proposed)) = @question else fail Refusal.not_asked
-  @earlier_rides.clear()
-  @continue_on(Ride(proposed.route, @reports()))
-}
-
-// ## Riding
-
-fn Dialogue.report_sign(edit self, sign: Number) -> Text {
-  // A bare number may have been meant as an answer.
-  if @question is not none { fail Refusal.answer_first }
-  ride = @ride else fail Refusal.not_riding
-  options = locate(ride, sign)
-  if options.is_empty() { fail Refusal.no_such_sign }
-  if options is [only] { return @move_to(only) }
-  @question = :which_position(options)
-  reply.which_position(ride, options)
-}
-
-fn Dialogue.move_to(edit self, position: Position) -> Text {
-  proved require @ride is some(current) and position.belongs_to(current)
-
-  ride = @ride else panic("a position comes from a ride")
-  moved = ride.moved_to(position) else fail Refusal.no_way_back
-
-  // A repeat that leaves the rider where they were mustn't use up an undo.
-  if moved.ahead.junctions == ride.ahead.junctions { return @continue_on(ride) }
-  @keep_for_undo(ride)
-  @continue_on(moved)
-}
-
-fn Dialogue.report_closure(edit self, name: PathName) -> Text {
-  // The first refusal that applies is given. If none does, the rider is asked or the path closed.
-  claim if old @question is not none {
-    fails :answer_first
-  } else if old @ride is some(ride) {
-    if ride.are_named(name, []) {
-      fails :not_ahead
-    } else if ride.reports.paths.size == 10 {
-      fails :too_many_closures
-    } else if @question is some(:which_path(options)) {
-      succeeds and ride.are_named(name, options) and identical(@ride, old @ride)
-    } else {
-      succeeds and last Dialogue.close_path returned text and result == text
-    }
-  } else {
-    fails :not_riding
-  }
-
-  if @question is not none { fail Refusal.answer_first }
-  ride = @ride else fail Refusal.not_riding
-  options = ride.paths_named(name)
-  if options.is_empty() { fail Refusal.not_ahead }
-  if ride.reports.paths.size >= max_reports { fail Refusal.too_many_closures }
-  if options is [only] { return @close_path(only) }
-  @question = :which_path(options)
-  reply.which_path(@network, options)
-}
-
-fn Dialogue.close_path(edit self, path: Crossing) -> Text {
-  proved require @ride is some(current)
-    and current.crosses(path)
-    and current.reports.paths.size < 10
-
-  // The ride is diverted and the reply lists every detour, or else nothing changes.
-  claim if last Ride.diverted returned (ride, detours) {
-    old @ride is some(before)
-      and before.is_diverted_to(ride, path, detours)
-      and @ride is some(now)
-      and identical(now, ride)
-      and result == reply.detour_list(detours) + reply.progress(ride)
-  } else {
-    Ride.diverted called and identical(self, old self)
-  }
-
-  ride = @ride else panic("a path comes from a ride")
-  (diverted, detours) = ride.diverted(path) catch closure {
-    return reply.blocked(@network, closure)
-  }
-
-  @keep_for_undo(ride)
-  reply.detour_list(detours) + @continue_on(diverted)
-}
-
-fn Dialogue.keep_for_undo(edit self, ride: Ride) {
-  proved require @ride is some(current) and identical(ride, current)
-
-  @earlier_rides.push(ride)
-  if @earlier_rides.size > max_undos { _ = @earlier_rides.remove(0) }
-}
-
-fn Dialogue.undo(edit self) -> Text {
-  if @question is not none { fail Refusal.answer_first }
-  earlier = @earlier_rides.pop() else fail Refusal.nothing_to_undo
-  @continue_on(earlier)
 }
 
 fn Dialogue.continue_on(edit self, ride: Ride) -> Text {
