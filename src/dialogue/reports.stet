@@ -53,3 +53,34 @@ fn Dialogue.close_path(edit self, path: Crossing) -> Text {
   @keep_for_undo(ride)
   reply.detour_list(detours) + @continue_on(diverted)
 }
+
+// ## What `respond` promises
+
+spec fn is_report(request: Request, question: Question?) -> Bool {
+  request is :closed(_) or (request is :pick(_) and question is some(:which_path(_)))
+}
+
+// Reports stand through everything but an undo.
+spec fn reports_stand(before: Dialogue, request: Request, after: Dialogue) -> Bool {
+  if request is not :undo and not is_report(request, before.question) {
+    reports_in(after.ride) == reports_in(before.ride)
+  }
+}
+
+// Any path that's listed can be picked.
+spec fn closes_a_picked_path(before: Dialogue, request: Request) -> Bool {
+  if request is :pick(choice)
+      and before.question is some(:which_path(options))
+      and 1 <= choice <= options.size {
+    Dialogue.close_path called
+  }
+}
+
+// A path is only closed if the rider picked it, or their words fit no other.
+spec fn is_chosen_path(before: Dialogue, request: Request, path: Crossing) -> Bool {
+  match (request, before.question) {
+    (:pick(choice), some(:which_path(options))) => options.get(choice - 1) == path
+    (:closed(name), none) => before.ride is some(ride) and ride.are_named(name, [path])
+    else => false
+  }
+}
