@@ -1,5 +1,5 @@
 // One rider's conversation. Nothing here waits or reaches another rider.
-part dialogue/offers, dialogue/signs, dialogue/reports, dialogue/undo
+part dialogue/questions, dialogue/offers, dialogue/signs, dialogue/reports, dialogue/undo
 
 import ./fit { Fit, Scribble }
 import ./locate { is_shown_further_on, locate }
@@ -14,13 +14,6 @@ import ./route { Route }
 // The claims say 10 instead of using these names, so that they catch a change to either limit.
 const max_undos = 10
 const max_reports = 10
-
-// What the rider was last asked, and hasn't answered yet.
-type Question =
-  | which_fit(scribble: Scribble, options: List<Fit>)
-  | confirm(Proposal)
-  | which_position(List<Position>)
-  | which_path(List<Crossing>)
 
 pub type Dialogue {
   pub readonly network: Frozen<Network>,
@@ -138,23 +131,6 @@ pub fn Dialogue.respond(edit self, request: Request) -> Text {
     :help => reply.help
     :quit => reply.goodbye
   }
-}
-
-fn Dialogue.pick(edit self, choice: Int) -> Text {
-  match @question else fail Refusal.not_asked {
-    :which_fit(scribble, options) => {
-      picked = options[option_index(choice, options.size)]
-      if picked.is_whole { @offer(picked) } else { @search(scribble, picked.junctions()) }
-    }
-    :which_position(options) => @move_to(options[option_index(choice, options.size)])
-    :which_path(options) => @close_path(options[option_index(choice, options.size)])
-    :confirm(_) => fail Refusal.not_asked
-  }
-}
-
-fn option_index(choice: Int, option_count: Size) -> Size {
-  if not 1 <= choice <= option_count { fail Refusal.no_such_option }
-  choice - 1
 }
 
 fn Dialogue.continue_on(edit self, ride: Ride) -> Text {
