@@ -2,21 +2,12 @@
 //
 // Closed paths count here as open ones do. Otherwise roadworks would make a commuter's own route
 // lose to some place that they've never been.
-import unicode
 import ./network { Junction, JunctionId, Network, Number }
-import ./spelling { without_invisibles }
+import ./spelling { AreaName }
 
 pub const max_numbers = 200
 
 pub type Numbers = List<Number> where 2 <= it.size <= max_numbers
-
-// An area's name in the form that's compared. That's slow to work out for a long name, so it's done
-// once, and not for each junction.
-pub type AreaName { pub readonly key: Text }
-
-pub fn AreaName.new(name: Str) -> AreaName {
-  AreaName { key: unicode.name_key(without_invisibles(name)) }
-}
 
 // What a rider typed, with the area that the route starts in if they gave one.
 pub data Scribble { numbers: Numbers, area: AreaName? = none }

@@ -1,7 +1,6 @@
 // Reads a network from the text that README.md describes.
-import unicode
 import ./network { CyclePath, Junction, JunctionId, Metres, Network, parse_number }
-import ./spelling { with_plain_spaces, without_invisibles }
+import ./spelling { TakenLabels, cleaned_label_key, with_plain_spaces }
 
 pub type Problem =
   | cut_short
@@ -59,33 +58,24 @@ fn path_key(path: CyclePath) -> PathKey {
 
 data PathLine { line_number: Int, is_open: Bool }
 
-// An accented letter looks the same whether it's written as one character or two.
-fn label_key(junction: Junction) -> Text { unicode.nfc(without_invisibles(junction.label())) }
-
-// An invisible word at either end of an area leaves a space inside the label's brackets, so
-// junctions are compared by their parts too.
-fn parts_key(junction: Junction) -> Text {
-  (name, area) = (without_invisibles(junction.name), without_invisibles(junction.area))
-  label_key(Junction { number: junction.number, name, area })
-}
-
 // What the lines so far have said.
 type Draft {
   area: Text? = none,
   ids: Map<Text, JunctionId> = Map(),
   junctions: List<Junction> = [],
   paths: List<CyclePath> = [],
-  junction_lines: Map<Text, Int> = Map(),
+  labels: TakenLabels = TakenLabels(),
   first_path_lines: Map<PathKey, PathLine> = Map(),
 }
-  claim every junction in @junctions { @junction_lines.has(label_key(junction)) }
-  claim every junction in @junctions { @junction_lines.has(parts_key(junction)) }
+  claim every junction in @junctions { @labels.has(junction) }
   claim every later, junction in @junctions {
     every earlier in 0..later { @junctions[earlier].label() != junction.label() }
   }
 
   claim every later, junction in @junctions {
-    every earlier in 0..later { parts_key(@junctions[earlier]) != parts_key(junction) }
+    every earlier in 0..later {
+      cleaned_label_key(@junctions[earlier]) != cleaned_label_key(junction)
+    }
   }
 
   claim every path in @paths {
@@ -113,7 +103,9 @@ pub fn parse(text: Str) -> Network {
   // Nor do two differ only in what's invisible.
   claim if succeeds {
     every later, junction in result.junctions {
-      every earlier in 0..later { parts_key(result.junctions[earlier]) != parts_key(junction) }
+      every earlier in 0..later {
+        cleaned_label_key(result.junctions[earlier]) != cleaned_label_key(junction)
+      }
     }
   }
 
@@ -160,11 +152,8 @@ fn Draft.add_junction(edit self, id: Str, number_word: Str, name: Str, line_numb
   number = parse_number(number_word) else fail Problem.bad_number
   if @ids.has(id) { fail Problem.repeated_id }
   junction = Junction { number, name, area }
-  (by_label, by_parts) = (label_key(junction), parts_key(junction))
-  alike = @junction_lines.get(by_label) else @junction_lines.get(by_parts)
+  alike = @labels.add(junction, line_number)
   if alike is some(earlier_line) { fail Problem.reads_alike(earlier_line) }
-  @junction_lines[by_label] = line_number
-  @junction_lines[by_parts] = line_number
   @ids[id] = JunctionId(@junctions.size)
   @junctions.push(junction)
 }

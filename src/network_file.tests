@@ -99,6 +99,13 @@ fn expect_first_clash(lines: [Text], clash: fn(Size, Size) -> Bool) -> Bool {
 
 expect refusal("area A\njunction a 1 X\njunction b 2 De Molen\njunction c 2 DeMolen\n") is none
 
+test "a junction can't be printed as another would be without its invisible characters" {
+  printed = "area \u{200b} A) (B\njunction a 2 X\n"
+  cleaned = "area B \u{200b}\njunction b 2 X ( A)\n"
+  expect refusal(each(printed + cleaned, cleaned + printed))
+    == BadLine { line_number: 4, problem: :reads_alike(2) }
+}
+
 test "a file is refused exactly when it has one path both open and closed" {
   var rng = random.new(10), accepted = 0
   for _ in 0..1000 {

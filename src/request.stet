@@ -1,9 +1,9 @@
 // Parses a line that a rider typed.
-import ./fit { AreaName, Numbers, Scribble }
+import ./fit { Numbers, Scribble }
 import ./network { Number, parse_number }
 import ./refusal { Refusal }
 import ./ride { PathName }
-import ./spelling { with_plain_spaces }
+import ./spelling { AreaName, with_plain_spaces }
 
 const separators = ascii_set(",->")
 
