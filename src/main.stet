@@ -4,7 +4,6 @@
 // dialogue.
 
 import cli
-import io
 import net
 import tasks
 import server/listener
@@ -24,7 +23,7 @@ fn main() {
   }
 
   Options { listen: address, network: file } = cli.read<Options>("junctions")
-  network = Frozen.of(network_file.parse(read_network_text(file.path())))
+  network = Frozen.of(network_file.load(file.path()))
   has_listened = listener.serve(
     address.host,
     address.port,
@@ -34,14 +33,4 @@ fn main() {
     talk.send_goodbye,
   )
   if not has_listened { tasks.quit(1) }
-}
-
-// A file that's cut off partway through a character is left to the parser, which can say so.
-fn read_network_text(path: Path) -> Text {
-  bytes = io.read(path)
-  if bytes.trim_partial_char().utf8() is none {
-    fail io.Error { path: "{path}", reason: :not_utf8 }
-  }
-
-  bytes.utf8_lossy()
 }

@@ -1,4 +1,5 @@
 // Reads a network from the text that README.md describes.
+import io
 import ./network { CyclePath, Junction, JunctionId, Metres, Network, parse_number }
 import ./spelling { TakenLabels, cleaned_label_key, with_plain_spaces }
 
@@ -82,6 +83,18 @@ type Draft {
     @first_path_lines.get(path_key(path))?.is_open == path.is_open
   }
 
+pub fn load(path: Path) -> Network {
+  bytes = io.read(path)
+
+  // A file may be cut short partway through a character. That's let through, so that `parse` blames
+  // the missing line feed, and nobody goes looking for a wrong encoding.
+  if bytes.trim_partial_char().utf8() is none {
+    fail io.Error { path: "{path}", reason: :not_utf8 }
+  }
+
+  parse(bytes.utf8_lossy())
+}
+
 pub fn parse(text: Str) -> Network {
   // What's left of a line may still make sense, so a file is only loaded if its last line is whole.
   claim if succeeds { text.ends_with("\n") and not result.junctions.is_empty() }
@@ -109,23 +122,29 @@ pub fn parse(text: Str) -> Network {
     }
   }
 
-  var draft = Draft {}
   lines = text.trim_prefix("\u{feff}").lines()
+  if lines.is_empty() { fail NoJunction {} }
+  if not text.ends_with("\n") {
+    // A file is refused at its first bad line, which may come before the one that's cut short.
+    _ = Draft.of(lines[..lines.size - 1])
+    fail BadLine { line_number: lines.size, problem: :cut_short }
+  }
+
+  draft = Draft.of(lines)
+  if draft.junctions.is_empty() { fail NoJunction {} }
+  Network(draft.junctions, draft.paths)
+}
+
+fn Draft.of(lines: [Str]) -> Draft {
+  var draft = Draft {}
   for index, written in lines {
-    invariant index < lines.size or draft.junctions.is_empty() or text.ends_with("\n")
-
     line_number = index + 1
-    if line_number == lines.size and not text.ends_with("\n") {
-      fail BadLine { line_number, problem: :cut_short }
-    }
-
     line = with_plain_spaces(written)
     if line.is_blank() or line.trim_start().starts_with("#") { continue }
     draft.add_line(line, line_number) catch problem { fail BadLine { line_number, problem } }
   }
 
-  if draft.junctions.is_empty() { fail NoJunction {} }
-  Network(draft.junctions, draft.paths)
+  draft
 }
 
 fn Draft.add_line(edit self, line: Str, line_number: Int) {
