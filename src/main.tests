@@ -25,6 +25,11 @@ fn say(rider: Str, line: Str) -> Text {
   write_bytes(rider, "{line}\r\n", 1s).bytes().utf8_lossy().trim_suffix("\n")
 }
 
+// Says lines that only set a test up, none of which may be refused.
+fn say_all(rider: Str, lines: [Text]) {
+  for line in lines { expect not say(rider, line).contains("ERR ") }
+}
+
 test "a rider looks up a number, and leaves" {
   with_server(() => {
     connect("ann")
@@ -51,7 +56,7 @@ test "a bad line is refused, and the connection stays open" {
 test "a line may have 2,048 bytes, and a longer one doesn't end the ride" {
   with_server(() => {
     connect("ann")
-    _ = say("ann", "12 34 56 78\nyes")
+    say_all("ann", ["12 34 56 78", "yes"])
     expect say("ann", "56".pad_end(2049)).starts_with("ERR too_long ")
     expect say("ann", "34".pad_end(2048)).ends_with("NEXT 56 78 (5750 m to the finish)")
   })
@@ -62,7 +67,7 @@ test "a browser is hung up on, but the same line from a rider is only refused" {
     for client in ["browser", "ann"] { connect(client) }
     expect write_bytes("browser", "GET / HTTP/1.1\r\n", 1s).is_closed()
 
-    _ = say("ann", "help")
+    say_all("ann", ["help"])
     expect say("ann", "GET / HTTP/1.1").starts_with("ERR unknown ")
     expect say("ann", "where 8").ends_with("\nOK")
   })
@@ -73,7 +78,7 @@ test "riders who talk at once each get their own route" {
     replies = simulate(only: [], () => tasks.map_index(4, i => {
       rider = "rider-{i}"
       connect(rider)
-      for line in ["12 34 56", "pick {1 + i % 2}", "yes"] { _ = say(rider, line) }
+      say_all(rider, ["12 34 56", "pick {1 + i % 2}", "yes"])
       say(rider, "34")
     }))
 
@@ -88,8 +93,8 @@ test "riders who report at once don't change each other's answers, or a later ri
     offers = simulate(only: [], () => tasks.map_index(3, i => {
       rider = "rider-{i}"
       connect(rider)
-      for line in ["12 34 56 78 90", "yes", ["34", "56", "34"][i]] { _ = say(rider, line) }
-      _ = say(rider, if i < 2 { "closed" } else { "next" })
+      say_all(rider, ["12 34 56 78 90", "yes"])
+      say_all(rider, [["34", "56", "34"][i], if i < 2 { "closed" } else { "next" }])
       say(rider, "12 34 56 78")
     }))
 
@@ -102,24 +107,16 @@ test "riders who report at once don't change each other's answers, or a later ri
   })
 }
 
-test "a rider may be silent for hours, but someone who isn't riding may not" {
-  with_server(() => {
-    for rider in ["ann", "bob"] { connect(rider) }
-    _ = say("ann", "12 34 56 78\nyes")
-    wait(5h)
-    expect receive("bob") == "BYE You've been silent for too long.\n"
-    expect say("ann", "56").ends_with("NEXT 78 (2600 m to the finish)")
+// ## Silence
 
-    wait(7h)
-    expect receive("ann") == "BYE You've been silent for too long.\n"
-  })
-}
+const too_silent = "BYE You've been silent for too long.\n"
 
 test "each kind of silence is allowed for just as long as it should be" {
   (typed, allowed) = each(
     ("", 15m),
     ("12 34 56 78\n", 15m),
     ("12 34 56 78\nyes\n", 6h),
+    ("12 34 56 78\nyes\n56\n", 6h),
     ("12 34 56 78\nyes\n33\n", 6h),
     ("12 34 56 78\nyes\nwehre\n", 6h),
     ("12 34 56 78\nyes\n12 34 56\n", 6h),
@@ -135,8 +132,18 @@ test "each kind of silence is allowed for just as long as it should be" {
 
     wait(3s)
     last = write_bytes("ann", "", 1s)
-    expect last.bytes() == "BYE You've been silent for too long.\n"
+    expect last.bytes() == too_silent
     expect last.is_closed()
+  })
+}
+
+test "a ride goes on after hours of silence, in which another connection has timed out" {
+  with_server(() => {
+    for rider in ["ann", "bob"] { connect(rider) }
+    say_all("ann", ["12 34 56 78", "yes"])
+    wait(5h)
+    expect receive("bob") == too_silent
+    expect say("ann", "56").ends_with("NEXT 78 (2600 m to the finish)")
   })
 }
 
@@ -152,13 +159,7 @@ test "a line that arrives in slow pieces is read whole" {
   })
 }
 
-test "the server doesn't start on a bad network" {
-  scenarios.run(main, autostart: false, files: [("bad.txt", "area A\npath a b 5\n")], () => {
-    ended = run_command("--listen 127.0.0.1:8090 --network bad.txt")
-    expect ended.exit_code == 1
-    expect ended.stderr.contains("line 2 of the network")
-  })
-}
+// ## Starting and stopping
 
 // What the server says as it refuses to start on a network.
 fn complaint_about(network: [u8]) -> Text {
@@ -174,6 +175,10 @@ fn complaint_about(network: [u8]) -> Text {
 
 const two_junctions = "area A\njunction a 1 Brug\njunction b 2 Molen\n"
 const with_de_molen = "area A\njunction a 1 X\njunction b 2 De Molen\n"
+
+test "the server doesn't start on a bad network" {
+  expect complaint_about("area A\npath a b 5\n").contains("line 2 of the network")
+}
 
 test "the server doesn't start if a path is both open and closed" {
   complaint = complaint_about(two_junctions + "path a b 500\npath b a 500 closed\n")
