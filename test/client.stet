@@ -32,7 +32,7 @@ pub fn connect() -> net.Conn { net.connect("127.0.0.1", server_port()) }
 pub fn send(rider: net.Conn, line: Str) { rider.add("{line}\n".bytes) }
 
 // Reads up to a line that begins in capitals.
-pub fn read_reply(rider: net.Conn) -> Text {
+fn read_reply(rider: net.Conn) -> Text {
   var text = ""
   loop {
     text.add((rider.next() else panic("the server hung up")).utf8_lossy())
@@ -49,4 +49,19 @@ pub fn expect_reply(rider: net.Conn, wanted: Str) {
     Log.line("wanted {wanted}, but got {text}")
     panic("wrong reply")
   }
+}
+
+// Sends a line, whose reply has to contain `wanted`.
+pub fn exchange(rider: net.Conn, line: Str, wanted: Str) {
+  send(rider, line)
+  expect_reply(rider, wanted)
+}
+
+pub data Answer { text: Text, took: Duration }
+
+pub fn answer_to(rider: net.Conn, line: Str) -> Answer {
+  start = Clock.monotonic()
+  send(rider, line)
+  text = read_reply(rider)
+  Answer { text, took: Clock.monotonic() - start }
 }

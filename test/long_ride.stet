@@ -2,7 +2,7 @@
 // wait while a sign or a pick is answered, so none may take much longer than making that ride did.
 import net
 import random
-import ./client { expect_reply, read_reply, send }
+import ./client { Answer, answer_to, exchange, expect_reply }
 
 const ring_size = 10_000
 
@@ -36,15 +36,6 @@ fn hub_text() -> Text {
   text
 }
 
-data Answer { text: Text, took: Duration }
-
-fn answer_to(connection: net.Conn, line: Str) -> Answer {
-  start = Clock.monotonic()
-  send(connection, line)
-  text = read_reply(connection)
-  Answer { text, took: Clock.monotonic() - start }
-}
-
 // `report` is the answer that made the ride and printed it, which takes about a fifth of a second.
 type Rider { connection: net.Conn, report: Answer }
 
@@ -53,7 +44,8 @@ type Rider { connection: net.Conn, report: Answer }
 fn Rider.new() -> Rider {
   connection = client.connect()
   expect_reply(connection, "HELLO")
-  for line in ["998 999 ".repeat(100), "yes"] { _ = answer_to(connection, line) }
+  exchange(connection, "998 999 ".repeat(100), "CONFIRM")
+  exchange(connection, "yes", "NEXT")
 
   report = answer_to(connection, "closed")
   if not report.text.ends_with("(1989801000 m to the finish)\n") { panic("wrong ride") }
