@@ -1,10 +1,15 @@
 # Cycle Junction Number Guide
-A TCP server that turns a cyclist's scribbled junction numbers into a real route. It repairs skipped, mistyped and repeated numbers, asks when they fit several places, goes round paths that are closed or reported so, and leads a lost rider back.
+In the Netherlands, many places where cycle paths meet have a number on a signpost, and signs there point the way to the neighboring numbers. These are the numbered junctions, or *knooppunten*. A cyclist plans a ride by writing down a string of them, such as `12 34 56`, and then follows the signs. But the same numbers are used again in other areas, and it's easy to miss one out or get one wrong.
+
+This program is a TCP server that turns such a string into a real route, in a network of junctions and paths that you supply. It repairs skipped, mistyped and repeated numbers, and asks you when they fit several places. As you ride, it gives you the next few numbers, takes you round closed paths, and leads you back if you get lost.
+
+## Try it
+Build the server with Stet, and start it on the small sample network. It runs until you press Ctrl-C.
 
     stet build
     tmp/main --listen 127.0.0.1:7000 --network sample-network.txt
 
-Connect with any line client, such as `nc 127.0.0.1 7000`. Here `>` marks what the rider types.
+In another terminal, connect with any line client, such as `nc 127.0.0.1 7000`. Type the lines that are marked with `>` here, without the `>`. This rider's first string fits two places, so they try a longer one, in which they forget a number. Then they take a wrong turn, and see the sign 33.
 
     HELLO Type your junction numbers, or help.
     > 12 34 56
@@ -98,7 +103,10 @@ Two `path` lines with the same ends, in either order, and the same length are th
 
 Every Unicode space separator, such as a no-break space, counts as an ordinary space, in the file and in what a rider types. Invisible characters, such as zero-width spaces, joiners and soft hyphens, don't count when names or areas are compared. A name can't have a control character, a line separator or a mark that changes the direction of text. **Look-alike letters aren't caught,** such as a Cyrillic о for a Latin o.
 
-With 10,000 junctions, a usual string takes a millisecond or two to fit, and the longest about 20 to 50 ms.
+## Speed
+These times were measured on a grid of 100 by 100 junctions, numbered at random from 1 to 99, with one rider on the same four-core machine as the server. Each string was the numbers of a random walk, and 200 of each length were timed until the whole reply had come.
+
+A string of 10 numbers took about 2 ms. One of 200 numbers, which is the longest allowed, took about 100 ms. Four in five of those took between 75 and 130 ms, and the slowest took about 210 ms.
 
 ## Limits
 - **An expected number is always believed.** A sign that's the last one reported, or one of the next three, gets no question, on a round trip too. So a rider at another junction with that number is misplaced. On the sample's `12 35 57 79 12`, one who reports nothing until Doorn is told that they're still in Utrecht.
@@ -110,34 +118,46 @@ With 10,000 junctions, a usual string takes a millisecond or two to fit, and the
 If you're misplaced, the `at` line names a junction that you aren't at. Type `undo` if that sign moved you, or `no` if you're asked and no option is right. Then report the next sign that you come to. Or start afresh from where you are: type the numbers from there on, with `in` and the area if need be, and then `yes`.
 
 ## What's proved
-The proofs begin once the network file and a rider's line have been read. Two gaps apply to every rule below:
-- **Reading and printing are only tested.** That covers what the file and each line are taken to mean, keeping a rider's conversation from one line to the next, and what a reply's lines say, apart from its total distance.
-- **An answer isn't guaranteed.** A panic, or a request that takes too long, ends that rider's connection and ride.
+`stet prove --thorough` proves the rules in this section, for every network and every request. The proofs begin once the file and a rider's line have been read, and don't cover the wording of a reply, apart from its total distance. Nor do they promise an answer, since a panic or a request that takes too long ends that rider's connection and ride. The two sections after this one give the other gaps.
 
 A *fit* is a way through the network that matches your numbers, with any repairs and before any detours.
 
-- **Open paths.** On every route, detour and way back, each junction is joined to the next by an open path, and the link has that path's length. No path is loaded as both open and closed.
-- **Distance.** The total in an offer or in `NEXT` is exactly the sum of that route's links. That `NEXT` is about your current ride is only tested.
-- **Ties.** If the search finds several fits, you're asked, and each is an option. A fit is offered only if you picked it or the search found no other. Picking an option without `...` offers it, unless it's found to be blocked. That the search finds every tie, and where an option with `...` leads, are only tested.
-- **Files.** A text is only loaded if it ends in a line feed and has a junction.
-- **Names.** No two junctions have the same number, name and area, character for character, either as they're printed or once their invisible characters are taken out. Taking those out, making every space an ordinary one, catching an accent that's written in two ways, accepting a good file, and which lines a refusal names, are only tested.
-- **Changes.** If a fit covers your whole string, undoing its repairs gives back your numbers, with every copy. An offer is a fit plus its detours, and keeps all of the fit's repairs. That it covers your whole string, with the fewest repairs, is only tested.
-- **Repeats.** Nothing is filled in between two copies of a number. They're only taken for two junctions if both show that number, so at such neighbors three copies can still ride out and back. A line that's read as a string never moves you. That `34 34` is read as a string and gets `bad_count`, and that a string with repeats gets the shorter one's answer, are only tested.
-- **Detours.** In an offer or after a report, each crossing of a closed path gets its own detour, and nothing else changes. The route starts and ends where it did. Every junction that it loses is listed as bypassed, and a round trip loses none. That a detour is found whenever there is one, that it starts as the shortest way, how far it's trimmed, and where a way back then rejoins, are only tested.
-- **Reports.** While your report stands, no route, detour or way back takes that path. A report closes only a path ahead: the one that you picked, or the only one that your words fit. At most ten stand, and only `undo` takes one away. A report is refused with the first that applies of `answer_first`, `not_riding`, `not_ahead` and `too_many_closures`. A refused or blocked one changes nothing. The order of the paths to pick from, and that reports never affect another rider, are only tested.
+- **Open paths.** On every route, detour and way back, each junction is joined to the next by an open path, and the link has that path's length.
+- **Distance.** The total in an offer or in `NEXT` is exactly the sum of that route's links.
+- **Ties.** If the search finds several fits, you're asked, and each is an option. A fit is offered only if you picked it or the search found no other. Picking an option without `...` offers it, unless it's found to be blocked.
+- **Changes.** If a fit covers your whole string, undoing its repairs gives back your numbers, with every copy. An offer is a fit plus its detours, and keeps all of the fit's repairs.
+- **Repeats.** Nothing is filled in between two copies of a number. They're only taken for two junctions if both show that number, so at such neighbors three copies can still ride out and back. A line that's read as a string never moves you.
+- **Detours.** In an offer or after a report, each crossing of a closed path gets its own detour, and nothing else changes. The route starts and ends where it did. Every junction that it loses is listed as bypassed, and a round trip loses none.
+- **Reports.** While your report stands, no route, detour or way back takes that path. A report closes only a path ahead: the one that you picked, or the only one that your words fit. At most ten stand, and only `undo` takes one away. A report is refused with the first that applies of `answer_first`, `not_riding`, `not_ahead` and `too_many_closures`. A refused or blocked one changes nothing.
 - **Confirming.** Only `yes` starts a ride, or changes its confirmed route or where it ends. It's accepted exactly when a route is on offer, and your ride is then that route. Signs, reports and `undo` are refused while a question is open.
-- **Signs.** After a sign, your ride goes on from a junction that shows that number: the one that you picked, if you were asked. If you kept to the route, you're put where you are or that's among your options, unless the number is the last one reported or one of the next three. Which junction those numbers mean, and where you are and left the route if you strayed, are only tested.
-- **Ways back.** A way back rejoins your route where you're taken to have left it, or at most three junctions past where you'd have been by now. You then follow the route to its end, with any detours. The stretch that a way back leaves out never visits a junction twice. On a round trip, those stretches add up to at most half of the confirmed distance, until you're taken to have reached the route at or past where you were to rejoin. A report doesn't change that total. Finding a way back whenever there is one, and asking before an unexpected sign skips more than that half, are only tested.
-- **Undo.** Each `undo` restores your ride and reports exactly as they were before the latest sign or report that changed them. It goes back up to ten times, never past a `yes`, and is refused when nothing is left. That a repeated sign changes nothing is only tested.
-- **Lost signal.** Before any request is read, the system has been asked to wait for an unreachable phone for longer than you may then be silent. That it agrees, and really waits, is only tested, by slow/out_of_reach.py, which takes minutes and so isn't among the usual tests.
+- **Signs.** After a sign is accepted, your ride goes on from a junction that shows that number. If you were asked, it's the one that you picked. If you kept to the route, you're put where you are or that's among your options, unless the number is the last one reported or one of the next three.
+- **Ways back.** A way back rejoins your route where you're taken to have left it, or at most three junctions past where you'd have been by now. You then follow the route to its end, with any detours. The stretch that a way back leaves out never visits a junction twice.
+- **Round trips.** The stretches that a round trip's ways back leave out add up to at most half of the confirmed distance. That total starts afresh once you're taken to have reached the route, at or past where you were to rejoin. A report doesn't change it.
+- **Undo.** Each `undo` restores your ride and reports exactly as they were before the latest sign or report that changed them. It goes back up to ten times, never past a `yes`, and is refused when nothing is left.
+- **Files.** A text is only loaded if it ends in a line feed and has a junction. No path is loaded as both open and closed.
+- **Names.** No two junctions have the same number, name and area, character for character, either as they're printed or once the program has taken out the characters that it finds invisible.
+- **Lost signal.** Before any request is read, the system has been asked to wait for an unreachable phone for longer than you may then be silent.
 
 ## What's checked at run time
 The searches for shortest ways aren't proved, so the rules on open paths, reports, detours and ways back rest on checks. On every call, each way is checked to begin and end where it should, and each route to follow open paths that its rider hasn't reported. The proof is that no answer can skip those checks.
 
 ## What's only tested
-Three slow models are compared with the code, in small generated networks:
-- One tries every walk, to check that a string gets the fewest repairs, and that every equally good fit can be reached. The longest strings have examples instead.
-- One tries every way, to check where a sign places a rider, and which way back they get, on round trips too. No two ways in its networks are equally long, since no rule chooses between those.
-- One holds whole conversations, to check the replies word for word, that a detour starts as the shortest and how it's trimmed, when a route is blocked, and what `closed`, `no` and `undo` do.
+`stet test --thorough --scripts` tests the following, none of which is proved.
 
-Generated strings with repeats are compared with the shorter ones. Generated files test which repeated paths and junctions are refused, and the sample is tried cut off at every byte. Files and lines are drawn with every kind of space, and with invisible characters. Examples test the rest of reading the file, the commands, the line limit and each timeout, shutdown, and many riders at once, some of them reporting closures. On 10,000 junctions, a script checks that an oddly filled line costs no more than twice the longest string, and that riding doesn't wait for other people's fits. Another times drawn signs, picks and reports on rides of two million links.
+- **Reading and printing.** The file and each line are taken to mean what they should, and each reply has the right words. Your conversation is kept from one line to the next, and `NEXT` is about your current ride.
+- **Fits.** A fit covers your whole string with the fewest repairs, and the search finds every tie. An option with `...` leads on to the fits that it stands for.
+- **Repeats.** A string with repeats gets the shorter one's answer, and `34 34` is read as a string and gets `bad_count`.
+- **Detours.** A detour is found whenever there is one, starts as the shortest way, and is trimmed as far as it should be. A way back then rejoins at the right junction.
+- **Reports.** The paths to pick from come in riding order, and your reports never affect another rider.
+- **Signs.** The last number reported and the next three are taken for the right junctions, and a repeated sign changes nothing. If you strayed, the rules in NOTES.md decide where you are and where you left the route.
+- **Ways back.** A way back is found whenever there is one. You're asked before an unexpected sign skips more than half of a round trip.
+- **Files and names.** A good file is accepted, and a refusal names the right lines. Every space counts as an ordinary one, invisible characters are left out of comparisons, and an accent that's written in two ways is caught.
+- **Connections.** The line limit, each timeout and shutdown work as they should, and many riders can talk at once.
+- **Speed.** On 10,000 junctions, an oddly filled line costs no more than twice what a string of 200 numbers does, and riding doesn't wait for other people's fits. Signs, picks and reports stay prompt on rides of two million links.
+
+Besides examples, the tests draw files and lines at random, and cut the sample off at every byte. They also compare the code with three slow models, in small generated networks:
+- One tries every walk that a string could mean. The longest strings have examples instead.
+- One tries every way, to check where a sign places a rider, and which way back they get. No two ways in its networks are equally long, since no rule chooses between those.
+- One holds whole conversations, with detours, reports and `undo`, to check the replies word for word.
+
+That the system really waits for a phone with no signal is only tested too, by slow/out_of_reach.py. It takes minutes, so the command above doesn't run it.

@@ -1,4 +1,5 @@
-// A slow model of NOTES.md's rules on detours. It puts every detour in whole, and then trims them.
+// A slow model of the rules on detours in README.md and NOTES.md. It puts every detour in whole,
+// and then trims them.
 import ./network { JunctionId, Network }
 import ./riding_model { near_ways }
 

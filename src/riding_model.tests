@@ -1,5 +1,5 @@
-// A slow model of NOTES.md's rules on signs and ways back. It tries every walk, and reads nothing
-// of a network but its lists. It expects no two ways to be equally long.
+// A slow model of the rules on signs and ways back in README.md and NOTES.md. It tries every walk,
+// and reads nothing of a network but its lists. It expects no two ways to be equally long.
 import ./network { JunctionId, Network, Number }
 import ./ride { Position }
 
