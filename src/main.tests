@@ -196,7 +196,7 @@ test "the server doesn't start if only a pasted space or an invisible tells junc
   expect complaint.contains("line 4 of the network: ") and complaint.contains("line 3 ")
 }
 
-test "the server doesn't start if a path's id has an invisible character that its junction's lacks" {
+test "the server doesn't start if an invisible character makes a path's id unknown" {
   complaint = complaint_about(with_de_molen + "path a b\u{200b} 5\n")
   expect complaint.contains("line 4 of the network: ")
   expect complaint.contains("no junction above this line has that id")
